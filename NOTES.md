@@ -1,0 +1,22 @@
+# Notes
+
+## Open questions about the spec
+- **Is a table's definition "unchanged" when the definition of one of its axes has changed?** We say
+  no. Its exact values would then sit at other points than the ones they were tuned for, and the car
+  would steer differently with no warning. So such a table is resampled, and the report says so. If
+  the axis still gets the same points, the table still gets the same values.
+- **What if the new firmware has a different default for an item that nobody tuned?** The spec says
+  that unchanged definitions keep their values, so the old value wins.
+- **What if an image already holds a value outside its limits?** It opens, so that the value can be
+  mended. A transfer of an unchanged definition and a revert keep that value as it is, but nothing
+  works out a new value that is outside the limits.
+
+## Rules that must always hold
+1. Every axis is strictly increasing, in physical units and after rounding.
+2. Changing an axis updates every table that uses it, or changes nothing at all.
+3. An edit that is out of range, or refused for any other reason, changes no bytes.
+4. An edit that is accepted stores a value within the item's limits, in the right cell, and touches
+   no other item's bytes, apart from the tables of an axis.
+5. The reference image changes only when I ask for that.
+6. An item whose definition is unchanged keeps its exact stored values in new firmware.
+7. Nothing is lost silently in a transfer: whatever could not follow is listed, with the reason.
