@@ -1,0 +1,118 @@
+// Converts between physical values and the words that the controller stores.
+
+import ./words { ByteOrder, Packing }
+
+// The C type of a stored value, and the range of the numbers that it can hold.
+pub table Storage | lowest: F64            | highest: F64 {
+  uint8           | 0.0                    | 255.0
+  int8            | -128.0                 | 127.0
+  uint16          | 0.0                    | 65_535.0
+  int16           | -32_768.0              | 32_767.0
+  uint32          | 0.0                    | 4_294_967_295.0
+  int32           | -2_147_483_648.0       | 2_147_483_647.0
+  float32         | -3.4028234663852886e38 | 3.4028234663852886e38
+}
+
+pub table packing_of(storage: Storage, byte_order: ByteOrder) -> Packing {
+  :uint8 or :int8               | _       => :byte
+  :uint16 or :int16             | :little => :little_16
+  :uint16 or :int16             | :big    => :big_16
+  :uint32 or :int32 or :float32 | :little => :little_32
+  :uint32 or :int32 or :float32 | :big    => :big_32
+}
+
+inline fn Storage.number_in(self, word: u32) -> F64 {
+  match self {
+    :uint8 | :uint16 | :uint32 => F64(word)
+    :int8 => F64(i8.wrap(word))
+    :int16 => F64(i16.wrap(word))
+    :int32 => F64(i32.wrap(word))
+    :float32 => F64(F32.from_bits(word))
+  }
+}
+
+// Returns the word for a number that `nearest` gave, or none if the number doesn't fit.
+inline fn Storage.word_for(self, number: F64) -> u32? {
+  if not @lowest <= number <= @highest { return none }
+  match self {
+    :uint8 | :int8 => u32(u8.wrap(Int(number)))
+    :uint16 | :int16 => u32(u16.wrap(Int(number)))
+    :uint32 | :int32 => u32.wrap(Int(number))
+    :float32 => F32(number).bits()
+  }
+}
+
+inline fn Storage.nearest(self, number: F64) -> F64 {
+  if self is :float32 { F64(F32(number)) } else { number.round_half_even() }
+}
+
+// A physical value is (number * multiplier + addend) / divisor. With a divisor, a factor of 0.1 can
+// be exact, so a stored 3 reads as 0.3. Otherwise it would read as 0.30000000000000004, and be
+// outside a limit of 0.3.
+type Scale { multiplier: F64, addend: F64, divisor: F64 }
+
+// An F64 holds every whole number of this many digits.
+const exact_digits = 15
+
+fn Scale.new(factor: F64, offset: F64) -> Scale {
+  for places in 0..=exact_digits {
+    divisor = F64.from_decimal(1, places)
+    multiplier = (factor * divisor).round()
+    addend = (offset * divisor).round()
+    if multiplier / divisor == factor and addend / divisor == offset {
+      return Scale { multiplier, addend, divisor }
+    }
+  }
+
+  Scale { multiplier: factor, addend: offset, divisor: 1.0 }
+}
+
+inline fn Scale.to_physical(self, number: F64) -> F64 {
+  (number * @multiplier + @addend) / @divisor
+}
+
+inline fn Scale.to_number(self, value: F64) -> F64 { (value * @divisor - @addend) / @multiplier }
+
+// One item's storage, scale and limits.
+pub type Encoding { storage: Storage, scale: Scale, min: F64, max: F64 }
+
+// Returns none if the scale is no use, because its factor is 0 or its values overflow.
+pub fn Encoding.new(storage: Storage, factor: F64, offset: F64, min: F64, max: F64) -> Encoding? {
+  scale = Scale(factor, offset)
+  span = scale.to_physical(storage.highest) - scale.to_physical(storage.lowest)
+  if span == 0.0 or not span.is_finite() { return none }
+
+  var encoding = Encoding { storage, scale, min, max }
+  if storage is :float32 {
+    // The firmware's 0.1f is a little over 0.1, but it has to count as within a limit of 0.1.
+    low = scale.to_physical(storage.nearest(scale.to_number(min)))
+    high = scale.to_physical(storage.nearest(scale.to_number(max)))
+    if low.is_finite() and low < min { encoding.min = low }
+    if high.is_finite() and high > max { encoding.max = high }
+  }
+
+  encoding
+}
+
+// Whether a physical value is within the limits. A NaN never is.
+pub inline fn Encoding.allows(self, value: F64) -> Bool { @min <= value <= @max }
+
+pub inline fn Encoding.decode(self, word: u32) -> F64 {
+  @scale.to_physical(@storage.number_in(word))
+}
+
+// Returns the nearest word whose value is within the limits. Returns none if the value itself is
+// outside them, or is too large for the storage.
+pub inline fn Encoding.encode(self, value: F64) -> u32? {
+  claim if result is some(word) { @allows(value) and @allows(@decode(word)) }
+
+  if not @allows(value) { return none }
+  exact = @scale.to_number(value)
+  nearest = @storage.nearest(exact)
+  word = try @storage.word_for(nearest)
+  if @allows(@decode(word)) { return word }
+
+  // A limit lies between two steps, and rounding went past it.
+  inner = try @storage.word_for(if nearest > exact { nearest - 1.0 } else { nearest + 1.0 })
+  if @allows(@decode(inner)) { inner } else { none }
+}

@@ -1,0 +1,73 @@
+fn encoding(storage: Storage, factor: F64, offset: F64, min: F64, max: F64) -> Encoding {
+  Encoding(storage, factor, offset, min, max) else panic("the test's scale is usable")
+}
+
+test "a word is scaled, with its sign" {
+  expect encoding(:uint8, 0.5, -40.0, -40.0, 80.0).decode(200) == 60.0
+  expect encoding(:int8, 1.0, 0.0, -128.0, 127.0).decode(0x80) == -128.0
+  expect encoding(:int16, 0.01, 0.0, -9.0, 9.0).decode(0xff85) == -1.23
+  expect encoding(:int32, -2.0, 1.0, -9.0, 9.0).decode(0xffff_ffff) == 3.0
+  expect encoding(:uint32, 1.0, 0.0, 0.0, 5e9).decode(0xffff_ffff) == 4_294_967_295.0
+  expect encoding(:float32, 1.0, 0.0, -9.0, 9.0).decode(0xbfc0_0000) == -1.5
+}
+
+test "a decimal factor reaches its limit exactly" {
+  tenths = encoding(:uint8, 0.1, 0.0, 0.0, 0.3)
+  expect tenths.encode(0.3) == 3 and tenths.decode(3) == 0.3
+}
+
+test "a value goes to the nearest step, and a tie to the even one" {
+  halves = encoding(:int8, 0.5, 0.0, -9.0, 9.0)
+  expect [1.2, 1.3, 1.25, 1.75, -0.6].map(value => halves.encode(value)) == [2, 3, 2, 4, 0xff]
+}
+
+test "rounding never steps over a limit" {
+  expect encoding(:uint8, 4.0, 0.0, 1.0, 11.0).encode(11.0) == 2
+  expect encoding(:uint8, 4.0, 0.0, 1.0, 11.0).encode(1.0) == 1
+  expect encoding(:int8, -4.0, 0.0, 1.0, 11.0).encode(11.0) == 0xfe
+  expect encoding(:uint8, 4.0, 0.0, 1.0, 3.0).encode(2.0) is none
+}
+
+test "a value outside the limits is refused, even if it would round to one" {
+  value = each(10.001, -0.001, F64.nan(), F64.infinity(), -F64.infinity())
+  expect encoding(each(Storage.all), 1.0, 0.0, 0.0, 10.0).encode(value) is none
+}
+
+test "a value that the storage can't hold is refused, whatever the limits" {
+  storage = each(Storage.all)
+  wide = encoding(storage, 1.0, 0.0, -1e300, 1e300)
+  for end in [storage.lowest, storage.highest] {
+    expect wide.encode(end) is some(word) and wide.decode(word) == end
+  }
+
+  step = if storage is :float32 { 1e32 } else { 1.0 }
+  expect wide.encode(storage.lowest - step) is none and wide.encode(storage.highest + step) is none
+}
+
+test "a float's limit counts as the float nearest to it" {
+  gain = encoding(:float32, 1.0, 0.0, -0.1, 0.1)
+  expect gain.encode(0.1) == F32(0.1).bits() and gain.encode(-0.1) == F32(-0.1).bits()
+  expect gain.encode(gain.decode(F32(0.1).bits())) == F32(0.1).bits()
+  expect gain.encode(0.1000001) is none
+}
+
+test "writing back a value that was read gives the same word" (storage: Storage, bits: u32) {
+  factor = each(1.0, 0.1, -0.25, 1.0 / 3.0, 360.0 / 65_536.0)
+  offset = if storage is :float32 { 0.0 } else { each(0.0, -273.15) }
+  wide = encoding(storage, factor, offset, -1e300, 1e300)
+  word = bits >> (32 - 8 * packing_of(storage, :little).width)
+  value = wide.decode(word)
+  if not value.is_finite() {
+    expect wide.encode(value) is none
+  } else if storage is :float32 and value == 0.0 {
+    // A float has two zeros.
+    expect wide.encode(value) is some(zero) and wide.decode(zero) == 0.0
+  } else {
+    expect wide.encode(value) == word
+  }
+}
+
+test "a scale that can't tell values apart is refused" {
+  expect Encoding(:int16, each(0.0, 1e308, F64.nan(), F64.infinity()), 0.0, 0.0, 1.0) is none
+  expect Encoding(:int16, 1.0, each(1e300, F64.nan(), F64.infinity()), 0.0, 1.0) is none
+}
