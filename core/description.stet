@@ -1,0 +1,58 @@
+// What a team writes down about one build of its firmware, in code or in JSON. Nothing here has
+// been checked yet. That happens when a Layout is made from it.
+
+import json { Json }
+import ./encoding { Storage }
+import ./words { ByteOrder }
+
+pub data Description {
+  // The address of the image's first byte.
+  base_address: Address,
+  byte_order: ByteOrder,
+  items: List<Definition>,
+}
+
+pub Description is Json
+
+// A physical value is the stored number times `factor`, plus `offset`. The limits are physical
+// values too, and both are allowed.
+pub data Definition {
+  name: Text,
+  address: Address,
+  shape: Shape,
+  storage: Storage,
+  factor: F64 = 1.0,
+  offset: F64 = 0.0,
+  min: F64,
+  max: F64,
+  unit: Text = "",
+}
+
+// An axis has a number of points. A curve and a map are tables, which name their axes, and have a
+// value for each point or each pair of points.
+pub type Shape = constant | axis(u32) | curve(Text) | map(MapAxes)
+
+pub data MapAxes { rows: Text, columns: Text, order: Order }
+
+// With `rows_first`, memory has all of the first row and then all of the second, as in a C array.
+pub type Order = rows_first | columns_first
+
+// JSON has an address as a number, or as text such as "0x0800C000".
+pub type Address = distinct u32
+
+pub Address is Shown, FromText {
+  is_number = true
+  misfit = "must be an address of 32 bits"
+
+  fn text(self) -> Text { "0x{u32(self).hex(8)}" }
+
+  fn read(text: Str) -> Address? {
+    number = if text.strip_prefix("0x") is some(digits) {
+      digits.parse_digits(16)
+    } else {
+      text.parse_digits(10)
+    }
+
+    Address(try u32.of(try number))
+  }
+}

@@ -1,0 +1,124 @@
+// Checks a description, and works out where each item is in the image.
+
+import json
+import ./description { Definition, Description }
+import ./encoding { Encoding, packing_of }
+import ./item { Count, Id, Item, address_space }
+
+// A description that has been checked. Its items are in order of address.
+pub type Layout { pub readonly items: List<Item>, ids: Map<Text, Id> }
+
+pub data InvalidDescription { item: Text, flaw: Flaw }
+
+pub type Flaw =
+  | duplicate_name
+  | no_points
+  | no_such_axis(Text)
+  | unusable_scale
+  | unusable_limits
+  | outside_memory
+  | overlaps(Text)
+
+pub InvalidDescription is Shown {
+  fn text(self) -> Text {
+    match @flaw {
+      :duplicate_name => "two items are named {@item}"
+      :no_points => "the axis {@item} has no points"
+      :no_such_axis(name) => "{@item} uses {name}, but no axis has that name"
+      :unusable_scale => "the scale of {@item} gives one value for everything, or overflows"
+      :unusable_limits => "the limits of {@item} have to be finite, with min no more than max"
+      :outside_memory => "{@item} is below the base address, or goes past the last address"
+      :overlaps(other) => "{@item} overlaps {other}"
+    }
+  }
+}
+
+pub fn Layout.new(description: Description) -> Layout fails InvalidDescription {
+  var definitions = copy description.items
+  definitions.sort_by_int(definition => Int(definition.address))
+  ids = ids_by_name(definitions)
+
+  var items = List<Item>()
+  for definition in definitions {
+    item = place(definition, description, definitions, ids)
+    if items.last() is some(previous) and previous.end > item.start {
+      fail InvalidDescription { item: item.name(), flaw: :overlaps(previous.name()) }
+    }
+
+    items.push(item)
+  }
+
+  Layout { items, ids }
+}
+
+// Unknown names are refused, since a misspelled "factor" would silently give a scale of 1.
+pub fn Layout.from_json(text: [u8]) -> Layout fails json.Error | InvalidDescription {
+  Layout.new(json.decode_strict<Description>(text))
+}
+
+pub fn Layout.find(self, name: Str) -> Id? { @ids.get(name) }
+
+fn ids_by_name(definitions: [Definition]) -> Map<Text, Id> fails InvalidDescription {
+  var ids = Map<Text, Id>()
+  for id, definition in definitions {
+    if ids.has(definition.name) { fail flawed(definition, :duplicate_name) }
+    ids[definition.name] = id
+  }
+
+  ids
+}
+
+fn place(
+  definition: Definition,
+  description: Description,
+  definitions: [Definition],
+  ids: Map<Text, Id>,
+) -> Item fails InvalidDescription {
+  var rows: Count = 1, columns: Count = 1, row_axis: Id? = none, column_axis: Id? = none
+  match definition.shape {
+    :constant => {}
+    :axis(points) => columns = Count.of(points) else fail flawed(definition, :no_points)
+    :curve(axis) => (column_axis, columns) = find_axis(axis, definition, definitions, ids)
+    :map(axes) => {
+      (row_axis, rows) = find_axis(axes.rows, definition, definitions, ids)
+      (column_axis, columns) = find_axis(axes.columns, definition, definitions, ids)
+    }
+  }
+
+  packing = packing_of(definition.storage, description.byte_order)
+  address = Int(definition.address)
+  base = Int(description.base_address)
+  if address < base or address + i128(rows) * columns * packing.width > address_space {
+    fail flawed(definition, :outside_memory)
+  }
+
+  start = address - base
+  end = start + rows * columns * packing.width
+  encoding = encoding_of(definition)
+  Item { definition, start, end, rows, columns, row_axis, column_axis, packing, encoding }
+}
+
+// Returns the id of a table's axis, and how many points it has.
+fn find_axis(
+  name: Str,
+  user: Definition,
+  definitions: [Definition],
+  ids: Map<Text, Id>,
+) -> (Id, Count) fails InvalidDescription {
+  id = ids.get(name) else fail flawed(user, :no_such_axis(name))
+  :axis(points) = definitions[id].shape else fail flawed(user, :no_such_axis(name))
+  (id, Count.of(points) else fail flawed(definitions[id], :no_points))
+}
+
+fn encoding_of(definition: Definition) -> Encoding fails InvalidDescription {
+  Definition { storage, factor, offset, min, max, .. } = definition
+  if not (min.is_finite() and max.is_finite() and min <= max) {
+    fail flawed(definition, :unusable_limits)
+  }
+
+  Encoding(storage, factor, offset, min, max) else fail flawed(definition, :unusable_scale)
+}
+
+fn flawed(definition: Definition, take flaw: Flaw) -> InvalidDescription {
+  InvalidDescription { item: definition.name, flaw }
+}
