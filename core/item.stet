@@ -1,7 +1,9 @@
-// One constant, axis or table, and its place in the image.
+// One constant, axis or table, and its place in the image. Here `bytes` always means the item's own
+// bytes, and a list of values or words goes row by row, whichever order memory has.
 
 import ./description { Definition }
 import ./encoding { Encoding }
+import ./problem { Problem, Reason }
 import ./words { Packing }
 
 pub const address_space = 1 << 32
@@ -29,3 +31,65 @@ pub data Item {
 pub fn Item.name(self) -> Str { @definition.name }
 
 pub fn Item.is_axis(self) -> Bool { @definition.shape is :axis(_) }
+
+pub fn Item.problem(self, take reason: Reason) -> Problem { Problem { item: @name(), reason } }
+
+// Returns [] for a constant, [points] for an axis or a curve, and [rows, columns] for a map.
+pub fn Item.shape(self) -> List<Int> {
+  match @definition.shape {
+    :constant => []
+    :axis(_) | :curve(_) => [@columns]
+    :map(_) => [@rows, @columns]
+  }
+}
+
+// Returns the row and column of a position, which needs an index for each number in the shape.
+pub fn Item.cell_at(self, position: [Int]) -> (Int, Int) fails Problem {
+  claim if succeeds { 0 <= result.0 < @rows and 0 <= result.1 < @columns }
+
+  (row, column) = match (@definition.shape, position) {
+    (:constant, []) => (0, 0)
+    (:axis(_) | :curve(_), [point]) => (0, point)
+    (:map(_), [row, column]) => (row, column)
+    else => fail @problem(:bad_position(@shape()))
+  }
+
+  if not (0 <= row < @rows and 0 <= column < @columns) { fail @problem(:bad_position(@shape())) }
+  (row, column)
+}
+
+inline fn Item.slot(self, row: Int, column: Int) -> Int {
+  if @definition.shape is :map(axes) and axes.order is :columns_first {
+    column * @rows + row
+  } else {
+    row * @columns + column
+  }
+}
+
+pub inline fn Item.word(self, bytes: [u8], row: Int, column: Int) -> u32 {
+  @packing.load(bytes, @slot(row, column))
+}
+
+pub inline fn Item.value(self, bytes: [u8], row: Int, column: Int) -> F64 {
+  @encoding.decode(@word(bytes, row, column))
+}
+
+pub fn Item.values(self, bytes: [u8]) -> List<F64> {
+  var values = List<F64>()
+  values.reserve(@rows * @columns)
+  for row in 0..@rows {
+    for column in 0..@columns { values.push(@value(bytes, row, column)) }
+  }
+
+  values
+}
+
+// Looks at the points as they are stored, so it also refuses two that were rounded together.
+pub fn Item.check_increasing(self, bytes: [u8]) fails Problem {
+  var previous = -F64.infinity()
+  for point in 0..@columns {
+    value = @value(bytes, 0, point)
+    if not (value.is_finite() and previous < value) { fail @problem(:not_increasing(point)) }
+    previous = value
+  }
+}

@@ -6,7 +6,7 @@ import ./encoding { Encoding, packing_of }
 import ./item { Count, Id, Item, address_space }
 
 // A description that has been checked. Its items are in order of address.
-pub type Layout { pub readonly items: List<Item>, ids: Map<Text, Id> }
+pub type Layout { internal readonly items: List<Item>, ids: Map<Text, Id> }
 
 pub data InvalidDescription { item: Text, flaw: Flaw }
 
@@ -56,7 +56,10 @@ pub fn Layout.from_json(text: [u8]) -> Layout fails json.Error | InvalidDescript
   Layout.new(json.decode_strict<Description>(text))
 }
 
-pub fn Layout.find(self, name: Str) -> Id? { @ids.get(name) }
+// Returns every item's definition, in order of address.
+pub fn Layout.definitions(self) -> List<Definition> { @items.map(item => item.definition) }
+
+internal fn Layout.find(self, name: Str) -> Id? { @ids.get(name) }
 
 fn ids_by_name(definitions: [Definition]) -> Map<Text, Id> fails InvalidDescription {
   var ids = Map<Text, Id>()

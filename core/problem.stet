@@ -1,0 +1,23 @@
+// Why an image, a read or an edit was refused.
+
+// If an axis can't change because of one of its tables, `item` is that table.
+pub data Problem { item: Text, reason: Reason }
+
+pub type Reason =
+  | unknown_item
+  | past_end_of_image
+  // Holds the position of the first point that isn't finite or isn't above the one before it.
+  | not_increasing(Int)
+  // Holds the item's shape.
+  | bad_position(List<Int>)
+
+pub Problem is Shown {
+  fn text(self) -> Text {
+    match @reason {
+      :unknown_item => "no item is named {@item}"
+      :past_end_of_image => "{@item} goes past the end of the image"
+      :not_increasing(point) => "the axis {@item} isn't strictly increasing at point {point}"
+      :bad_position(shape) => "that position isn't in {@item}, whose shape is {shape}"
+    }
+  }
+}
