@@ -1,0 +1,55 @@
+// Moves a table to new axis points, by reading it there as a controller would: in a straight line
+// between two points, and holding the first or last value beyond the ends.
+
+// A table's axis points, which are strictly increasing. A curve has one row, at any point.
+pub data Grid { rows: List<F64>, columns: List<F64> }
+
+// A place that is `fraction` of the way from the point at `index` to the next one.
+type Position { index: Int, fraction: F64 }
+
+// The values go row by row, and so does the result.
+pub fn resample(values: [F64], from: Grid, to: Grid) -> List<F64> {
+  require values.size == from.rows.size * from.columns.size
+
+  width = from.columns.size
+  columns = locate(from.columns, to.columns)
+  var resampled = List<F64>()
+  resampled.reserve(to.rows.size * to.columns.size)
+  for row in locate(from.rows, to.rows) {
+    for column in columns {
+      resampled.push(interpolate(row, index => {
+        interpolate(column, at => values[index * width + at])
+      }))
+    }
+  }
+
+  resampled
+}
+
+// Both lists increase, so one pass finds every position.
+fn locate(points: [F64], wanted: [F64]) -> List<Position> {
+  var positions = List<Position>(), index = 0
+  for point in wanted {
+    while index + 1 < points.size and points[index + 1] <= point { index += 1 }
+    is_between = index + 1 < points.size and points[index] < point
+    fraction = if is_between {
+      (point - points[index]) / (points[index + 1] - points[index])
+    } else {
+      0.0
+    }
+
+    positions.push(Position { index, fraction })
+  }
+
+  positions
+}
+
+inline fn interpolate(position: Position, value_at: fn(Int) -> F64) -> F64 {
+  first = value_at(position.index)
+  if position.fraction == 0.0 { return first }
+  second = value_at(position.index + 1)
+  value = first + (second - first) * position.fraction
+
+  // Rounding can carry the sum just past the second value, and so past a limit.
+  if first <= second < value or value < second <= first { second } else { value }
+}
