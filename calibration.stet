@@ -28,3 +28,4 @@ pub type Tune = tune.Tune
 pub type Image = image.Image
 pub type Problem = problem.Problem
 pub type Reason = problem.Reason
+pub type OutOfRange = problem.OutOfRange

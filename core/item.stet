@@ -3,7 +3,8 @@
 
 import ./description { Definition }
 import ./encoding { Encoding }
-import ./problem { Problem, Reason }
+import ./problem { OutOfRange, Problem, Reason }
+import ./resample { Grid }
 import ./words { Packing }
 
 pub const address_space = 1 << 32
@@ -33,6 +34,16 @@ pub fn Item.name(self) -> Str { @definition.name }
 pub fn Item.is_axis(self) -> Bool { @definition.shape is :axis(_) }
 
 pub fn Item.problem(self, take reason: Reason) -> Problem { Problem { item: @name(), reason } }
+
+pub fn Item.uses_axis(self, axis: Id) -> Bool { @row_axis == axis or @column_axis == axis }
+
+// Returns the points of the item's axes. A direction that has no axis gets a single point.
+pub fn Item.grid(self, points_of: fn(Id) -> List<F64>) -> Grid {
+  Grid {
+    rows: if @row_axis is some(axis) { points_of(axis) } else { [0.0] },
+    columns: if @column_axis is some(axis) { points_of(axis) } else { [0.0] },
+  }
+}
 
 // Returns [] for a constant, [points] for an axis or a curve, and [rows, columns] for a map.
 pub fn Item.shape(self) -> List<Int> {
@@ -82,6 +93,39 @@ pub fn Item.values(self, bytes: [u8]) -> List<F64> {
   }
 
   values
+}
+
+pub inline fn Item.store(self, edit bytes: [u8], row: Int, column: Int, word: u32) {
+  @packing.store(edit bytes, @slot(row, column), word)
+}
+
+// Returns the word to store for a value. The row and column only say where a refused value was.
+pub inline fn Item.word_for(self, row: Int, column: Int, value: F64) -> u32 fails Problem {
+  @encoding.encode(value) else fail @problem(:out_of_range(@out_of_range(row, column, value)))
+}
+
+fn Item.out_of_range(self, row: Int, column: Int, value: F64) -> OutOfRange {
+  at: List<Int> = match @definition.shape {
+    :constant => []
+    :axis(_) | :curve(_) => [column]
+    :map(_) => [row, column]
+  }
+
+  OutOfRange { at, value, min: @definition.min, max: @definition.max }
+}
+
+// Returns the bytes that would hold these values.
+pub fn Item.encode(self, values: [F64]) -> List<u8> fails Problem {
+  if values.size != @rows * @columns { fail @problem(:wrong_count(@rows * @columns)) }
+
+  var bytes = List.filled(@end - @start, u8(0))
+  for row in 0..@rows {
+    for column in 0..@columns {
+      @store(edit bytes, row, column, @word_for(row, column, values[row * @columns + column]))
+    }
+  }
+
+  bytes
 }
 
 // Looks at the points as they are stored, so it also refuses two that were rounded together.

@@ -14,3 +14,17 @@ pub fn Tune.new(take layout: Layout, take bytes: List<u8>) -> Tune fails Problem
   opened = image.open(layout, bytes)
   Tune { working: opened, reference: opened }
 }
+
+// Stores one physical value, as the nearest step that is within the item's limits. `at` is [] for a
+// constant, [point] for an axis or a curve, and [row, column] for a map. Moving a point of an axis
+// resamples every table that uses it. A refused edit changes nothing.
+pub fn Tune.set(edit self, name: Str, value: F64, at: [Int] = []) fails Problem {
+  @working.set(@working.id_of(name), at, value)
+}
+
+// Stores all of an item's values, as `set` stores one. A map's go row by row, whichever order
+// memory has. If one value is refused, none is stored.
+pub fn Tune.set_values(edit self, name: Str, values: [F64]) fails Problem {
+  id = @working.id_of(name)
+  @working.replace(id, @working.item(id).encode(values))
+}
