@@ -28,3 +28,29 @@ pub fn Tune.set_values(edit self, name: Str, values: [F64]) fails Problem {
   id = @working.id_of(name)
   @working.replace(id, @working.item(id).encode(values))
 }
+
+// Returns the names of the items whose bytes differ from the reference, in order of address.
+pub fn Tune.changed(self) -> List<Text> {
+  var names = List<Text>()
+  for item in @working.layout.items {
+    if @working.bytes_of(item) != @reference.bytes_of(item) { names.push(item.name()) }
+  }
+
+  names
+}
+
+// Gives one item its reference values. If a table's axes have moved since, those are resampled onto
+// the points that it has now. Reverting an axis resamples its tables like any other change to it,
+// so revert them afterward to get their exact values back.
+pub fn Tune.revert(edit self, name: Str) fails Problem {
+  id = @working.id_of(name)
+  item = @working.item(id)
+  bytes = @reference.resampled(item, @working.grid(item))
+  @working.replace(id, bytes)
+}
+
+// Makes the working image a copy of the reference.
+pub fn Tune.revert_all(edit self) { @working = @reference }
+
+// Makes the reference a copy of the working image.
+pub fn Tune.keep_as_reference(edit self) { @reference = @working }

@@ -1,0 +1,56 @@
+import calibration { Problem }
+import ./steering
+
+test "changed lists the items that differ from the reference" {
+  var tune = steering.tune()
+  tune.set("max_torque", 8.0)
+  expect tune.changed() == []
+  tune.set("torque", 2.0, at: [1])
+  expect tune.changed() == ["torque", "assist"]
+}
+
+test "reverting one item leaves the others as they are" {
+  var tune = steering.tune()
+  tune.set("max_torque", 1.0)
+  tune.set("damping", 9.0, at: [0])
+  tune.revert("damping")
+  expect tune.changed() == ["max_torque"]
+  expect tune.revert("boost") fails Problem { item: "boost", reason: :unknown_item }
+}
+
+test "a table whose axis has moved is reverted onto the new points" {
+  var tune = steering.tune()
+  tune.set("speed", 80.0, at: [1])
+  tune.set_values("damping", [0.0, 0.0, 0.0])
+  tune.revert("damping")
+  expect tune.working.values("damping") == [1.0, 5.0, 7.0]
+}
+
+test "reverting an axis resamples its tables, and reverting those then gives the exact bytes" {
+  var tune = steering.tune()
+  tune.set("speed", 80.0, at: [2])
+  tune.revert("speed")
+  expect tune.working.values("damping") == [1.0, 3.0, 5.0]
+  expect tune.changed() == ["damping", "assist"]
+  tune.revert("damping")
+  tune.revert("assist")
+  expect tune.working.bytes == steering.firmware()
+}
+
+test "a revert brings back a value that was outside its limits" {
+  var tune = steering.open(steering.definitions(), steering.patched(8, 255))
+  tune.set("damping", 1.0, at: [0])
+  tune.revert("damping")
+  expect tune.working.bytes == steering.patched(8, 255)
+}
+
+test "the whole image can be kept as the reference, and gone back to" {
+  var tune = steering.tune()
+  tune.set("speed", 80.0, at: [1])
+  kept = copy tune.working.bytes
+  tune.keep_as_reference()
+  expect tune.changed() == []
+  tune.set("speed", 10.0, at: [1])
+  tune.revert_all()
+  expect tune.working.bytes == kept and tune.reference.bytes == kept
+}
