@@ -8,6 +8,7 @@ import ./core/encoding
 import ./core/image
 import ./core/layout
 import ./core/problem
+import ./core/report
 import ./core/tune
 import ./core/words
 
@@ -29,3 +30,8 @@ pub type Image = image.Image
 pub type Problem = problem.Problem
 pub type Reason = problem.Reason
 pub type OutOfRange = problem.OutOfRange
+
+pub type Report = report.Report
+pub type Entry = report.Entry
+pub type Outcome = report.Outcome
+pub type Obstacle = report.Obstacle

@@ -35,6 +35,14 @@ pub fn Item.is_axis(self) -> Bool { @definition.shape is :axis(_) }
 
 pub fn Item.problem(self, take reason: Reason) -> Problem { Problem { item: @name(), reason } }
 
+pub fn Item.is_table(self) -> Bool { @column_axis is not none }
+
+// Whether two items have the same size and definition, apart from where and in what order their
+// bytes lie.
+pub fn Item.is_defined_like(self, other: Item) -> Bool {
+  @rows == other.rows and @columns == other.columns and @definition.is_like(other.definition)
+}
+
 pub fn Item.uses_axis(self, axis: Id) -> Bool { @row_axis == axis or @column_axis == axis }
 
 // Returns the points of the item's axes. A direction that has no axis gets a single point.
@@ -69,12 +77,12 @@ pub fn Item.cell_at(self, position: [Int]) -> (Int, Int) fails Problem {
   (row, column)
 }
 
+inline fn Item.is_columns_first(self) -> Bool {
+  @definition.shape is :map(axes) and axes.order is :columns_first
+}
+
 inline fn Item.slot(self, row: Int, column: Int) -> Int {
-  if @definition.shape is :map(axes) and axes.order is :columns_first {
-    column * @rows + row
-  } else {
-    row * @columns + column
-  }
+  if @is_columns_first() { column * @rows + row } else { row * @columns + column }
 }
 
 pub inline fn Item.word(self, bytes: [u8], row: Int, column: Int) -> u32 {
@@ -122,6 +130,24 @@ pub fn Item.encode(self, values: [F64]) -> List<u8> fails Problem {
   for row in 0..@rows {
     for column in 0..@columns {
       @store(edit bytes, row, column, @word_for(row, column, values[row * @columns + column]))
+    }
+  }
+
+  bytes
+}
+
+// Returns the bytes that would hold exactly the words that another item has.
+pub fn Item.repack(self, other: Item, other_bytes: [u8]) -> List<u8> {
+  require @is_defined_like(other)
+
+  if @packing == other.packing and @is_columns_first() == other.is_columns_first() {
+    return copy other_bytes
+  }
+
+  var bytes = List.filled(@end - @start, u8(0))
+  for row in 0..@rows {
+    for column in 0..@columns {
+      @store(edit bytes, row, column, other.word(other_bytes, row, column))
     }
   }
 

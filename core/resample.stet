@@ -26,6 +26,11 @@ pub fn resample(values: [F64], from: Grid, to: Grid) -> List<F64> {
   resampled
 }
 
+// Turns a table's rows into its columns.
+pub fn transpose(values: [F64], rows: Int, columns: Int) -> List<F64> {
+  List.filled_by(values.size, index => values[(index % rows) * columns + index / rows])
+}
+
 // Both lists increase, so one pass finds every position.
 fn locate(points: [F64], wanted: [F64]) -> List<Position> {
   var positions = List<Position>(), index = 0

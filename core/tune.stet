@@ -3,6 +3,8 @@
 import ./image { Image }
 import ./layout { Layout }
 import ./problem { Problem }
+import ./report { Report }
+import ./transfer { transfer }
 
 // A tuning session. Edits go to the working image, and the reference image is there to compare it
 // with and to go back to.
@@ -54,3 +56,10 @@ pub fn Tune.revert_all(edit self) { @working = @reference }
 
 // Makes the reference a copy of the working image.
 pub fn Tune.keep_as_reference(edit self) { @reference = @working }
+
+// Carries the values in another firmware's image into the working image, and reports what became of
+// each item. It fails, and changes nothing, only if one of this firmware's own tables has to follow
+// a tuned axis but holds a value outside its limits. Mend that value, and try again.
+pub fn Tune.transfer_from(edit self, source: Image) -> Report fails Problem {
+  transfer(source, edit @working)
+}

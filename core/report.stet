@@ -1,0 +1,67 @@
+// What became of each item in a transfer.
+
+import ./problem { Problem }
+
+// There is an entry for each item of the new firmware, in order of address, and then one for each
+// item that only the old firmware has.
+pub data Report { entries: List<Entry> }
+
+pub data Entry { item: Text, outcome: Outcome }
+
+// An item that is `added` or `left_behind` keeps the values that it had in the new firmware. If
+// it's a table whose axis has moved, they are resampled.
+pub type Outcome =
+  // It has exactly the stored values that it had.
+  | copied
+  // Its definition changed, so its physical values were stored anew. This holds the furthest that
+  // rounding moved any of them.
+  | converted(F64)
+  // It's a table whose axes have other points now, so the tuned table was read at those.
+  | resampled
+  // The old firmware had no item of this name.
+  | added
+  | left_behind(Obstacle)
+
+pub type Obstacle =
+  | removed
+  // It's another kind of item now, or an axis with another number of points.
+  | different_shape
+  | different_unit
+  // It's a table, and one of its axes has another name or unit.
+  | different_axes
+  // A value is out of range now, or two points of an axis would be rounded together.
+  | refused(Problem)
+
+// Returns the entries for what could not follow.
+pub fn Report.left_behind(self) -> List<Entry> {
+  @entries.filter(entry => entry.outcome is :left_behind(_))
+}
+
+pub Entry is Shown {
+  fn text(self) -> Text {
+    match @outcome {
+      :copied => "{@item} was copied exactly"
+      :converted(rounding) => if rounding == 0.0 {
+        "{@item} was converted exactly"
+      } else {
+        "{@item} was converted, and rounded by up to {rounding.round_to(12)}"
+      }
+      :resampled => "{@item} was resampled onto new points"
+      :added => "{@item} is new"
+      :left_behind(obstacle) => "{@item} could not follow, because {obstacle}"
+    }
+  }
+}
+
+pub Obstacle is Shown {
+  fn text(self) -> Text {
+    match self {
+      :removed => "the new firmware doesn't have it"
+      :different_shape => "its shape has changed"
+      :different_unit => "its unit has changed"
+      :different_axes => "it has other axes now"
+      :refused(Problem { reason: :out_of_range(refused), .. }) => "{refused}"
+      :refused(problem) => "{problem}"
+    }
+  }
+}

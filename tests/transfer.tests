@@ -1,0 +1,150 @@
+import calibration { Definition, Description, Layout, MapAxes, Problem, Tune }
+import ./steering
+
+// The speeds are 0, 81 and 120.
+fn tuned() -> Tune {
+  var tune = steering.tune()
+  tune.set("max_torque", 9.27)
+  tune.set("speed", 81.0, at: [1])
+  tune.set_values("damping", [0.0, 8.1, 2.0])
+  tune.set_values("assist", [0.0, 81.0, -81.0, 0.0, 5.0, 6.0])
+  tune
+}
+
+// Transfers the tune into the factory bytes under new definitions. Returns the result, and the
+// report's lines for the items that weren't copied.
+fn transferred(items: [Definition], bytes: [u8] = steering.firmware()) -> (Tune, List<Text>) {
+  var tune = steering.open(items, bytes)
+  report = tune.transfer_from(tuned().working)
+  (tune, report.entries.filter(entry => entry.outcome is not :copied).map(entry => "{entry}"))
+}
+
+test "stored values survive new addresses, another byte order and another order of rows" {
+  axes = MapAxes { rows: "speed", columns: "torque", order: :rows_first }
+  var items = steering.redefined("assist", item => item.shape = :map(axes))
+  for index, address in [15, 12, 9, 6, 0] {
+    items[index].address = calibration.Address(u32(address))
+  }
+
+  layout = Layout(Description { base_address: 0, byte_order: :big, items })
+  blank = List.filled_by(18, at => u8(at))
+
+  var tune = Tune(layout, blank)
+  report = tune.transfer_from(tuned().working)
+  expect report.entries.size == 5 and report.entries.all(entry => entry.outcome is :copied)
+  expect tune.working.bytes
+    == [0, 81, 0xaf, 0, 5, 6, 0, 81, 20, 0xf8, 8, 11, 0, 81, 120, 3, 0x9f, 17]
+  expect tune.reference.bytes == blank
+}
+
+test "a copy keeps every bit of a float, even a NaN or a value outside its limits" {
+  gain = Definition {
+    name: "gain",
+    address: 0x1000,
+    shape: :constant,
+    storage: :float32,
+    min: 0.0,
+    max: 1.0,
+  }
+
+  bits: u32 = each(0x7fa1_2345, 0x8000_0000, 0x4120_0000)
+  var tune = Tune(Layout(Description { base_address: 0x1000, byte_order: :big, items: [gain] }), [
+    0, 0, 0, 0,
+  ])
+  expect tune.transfer_from(steering.open([gain], bits.le_bytes()).working).left_behind() == []
+  expect tune.working.bytes == bits.be_bytes()
+}
+
+test "a new scale keeps the physical value, and the report says how far it was rounded" {
+  (finer, exact) = transferred(steering.redefined("max_torque", item => item.factor = 0.001))
+  expect finer.working.get("max_torque") == 9.27 and exact == ["max_torque was converted exactly"]
+  (coarser, lines) = transferred(steering.redefined("max_torque", item => item.factor = 0.5))
+  expect coarser.working.get("max_torque") == 9.5
+  expect lines == ["max_torque was converted, and rounded by up to 0.23"]
+}
+
+test "a table with one value over its new limit stays behind, but still follows its axis" {
+  (tune, lines) = transferred(steering.redefined("damping", item => item.max = 8.0))
+  expect lines == ["damping could not follow, because 8.1 at [1] is outside 0 to 8"]
+  expect tune.working.values("damping") == [1.0, 5.0, 7.0]
+}
+
+test "a renamed table is listed as new and as removed" {
+  (tune, lines) = transferred(steering.redefined("damping", item => item.name = "friction"))
+  expect lines
+    == ["friction is new", "damping could not follow, because the new firmware doesn't have it"]
+  expect tune.working.values("friction") == [1.0, 5.0, 7.0]
+}
+
+test "nothing is guessed about another unit, shape or axis" {
+  (name, field, reason) = each(
+    ("max_torque", "unit", "its unit has changed"),
+    ("assist", "unit", "its unit has changed"),
+    ("damping", "constant", "its shape has changed"),
+    ("assist", "curve", "its shape has changed"),
+    ("max_torque", "curve", "its shape has changed"),
+    ("damping", "curve", "it has other axes now"),
+  )
+
+  (_, lines) = transferred(steering.redefined(name, item => match field {
+    "unit" => item.unit = "other"
+    "constant" => item.shape = :constant
+    else => (item.shape, item.storage) = (:curve("torque"), :uint8)
+  }))
+
+  expect lines == ["{name} could not follow, because {reason}"]
+}
+
+test "an axis in another unit takes its tables out of the transfer" {
+  (tune, lines) = transferred(steering.redefined("speed", item => item.unit = "mph"))
+  expect lines == [
+    "speed could not follow, because its unit has changed",
+    "damping could not follow, because it has other axes now",
+    "assist could not follow, because it has other axes now",
+  ]
+  expect tune.changed() == ["max_torque"]
+}
+
+test "tables are copied exactly if their axis is redefined but gets the same points" {
+  (tune, lines) = transferred(steering.redefined("speed", item => item.max = 250.0))
+  expect lines == ["speed was converted exactly"] and tune.working.bytes == tuned().working.bytes
+}
+
+test "if an axis can't follow, the tuned tables are read at the new firmware's points" {
+  (tune, lines) = transferred(steering.redefined("speed", item => item.shape = :axis(2)))
+  expect lines == [
+    "speed could not follow, because its shape has changed",
+    "damping was resampled onto new points",
+    "assist was resampled onto new points",
+  ]
+  expect tune.working.values("speed") == [0.0, 40.0]
+  expect tune.working.values("damping") == [0.0, 4.0]
+  expect tune.working.values("assist") == [0.0, 81.0, -40.0, 41.0]
+}
+
+test "an axis stays behind if its new scale would round two points together" {
+  (tune, lines) = transferred(steering.redefined("speed", item => item.factor = 100.0))
+  expect lines[0]
+    == "speed could not follow, because the axis speed isn't strictly increasing at point 2"
+  expect tune.working.values("speed") == [0.0, 4000.0, 12_000.0]
+}
+
+test "a map follows when its rows and columns change places" {
+  axes = MapAxes { rows: "torque", columns: "speed", order: :columns_first }
+  (tune, lines) = transferred(steering.redefined("assist", item => item.shape = :map(axes)))
+  expect lines == ["assist was converted exactly"]
+  expect tune.working.values("assist") == [0.0, -81.0, 5.0, 81.0, 0.0, 6.0]
+}
+
+test "if a new table can't follow a tuned axis, nothing is transferred until it is mended" {
+  items = steering.redefined("damping", item => item.name = "friction")
+  var tune = steering.open(items, steering.patched(8, 255))
+  expect tune.transfer_from(tuned().working) fails Problem {
+    item: "friction",
+    reason: :out_of_range(_),
+  }
+
+  expect tune.working.bytes == tune.reference.bytes
+  tune.set("friction", 1.0, at: [0])
+  expect tune.transfer_from(tuned().working).left_behind().map(entry => entry.item) == ["damping"]
+}
