@@ -28,27 +28,18 @@ pub data Definition {
   unit: Text = "",
 }
 
-// Whether two definitions are the same, apart from the address and a map's order.
-internal fn Definition.is_like(self, other: Definition) -> Bool {
-  is_same_shape = if @shape is :map(mine) and other.shape is :map(theirs) {
-    mine.rows == theirs.rows and mine.columns == theirs.columns
-  } else {
-    @shape == other.shape
-  }
-
-  is_same_shape
-    and @name == other.name
-    and @unit == other.unit
-    and @storage == other.storage
-    and @factor == other.factor
-    and @offset == other.offset
-    and @min == other.min
-    and @max == other.max
-}
-
 // An axis has a number of points. A curve and a map are tables, which name their axes, and have a
 // value for each point or each pair of points.
 pub type Shape = constant | axis(u32) | curve(Text) | map(MapAxes)
+
+// Whether two shapes are the same, apart from a map's order.
+internal fn Shape.is_like(self, other: Shape) -> Bool {
+  if self is :map(mine) and other is :map(theirs) {
+    mine.rows == theirs.rows and mine.columns == theirs.columns
+  } else {
+    self == other
+  }
+}
 
 pub data MapAxes { rows: Text, columns: Text, order: Order }
 

@@ -94,6 +94,18 @@ pub fn Encoding.new(storage: Storage, factor: F64, offset: F64, min: F64, max: F
   encoding
 }
 
+// It compares bits, since `==` doesn't tell the two zeros apart.
+pub fn Encoding.is_same_as(self, other: Encoding) -> Bool {
+  claim result == identical(self, other)
+
+  @storage == other.storage
+    and @scale.multiplier.bits() == other.scale.multiplier.bits()
+    and @scale.addend.bits() == other.scale.addend.bits()
+    and @scale.divisor.bits() == other.scale.divisor.bits()
+    and @min.bits() == other.min.bits()
+    and @max.bits() == other.max.bits()
+}
+
 // Whether a physical value is within the limits. A NaN never is.
 pub inline fn Encoding.allows(self, value: F64) -> Bool { @min <= value <= @max }
 

@@ -6,6 +6,11 @@ import ./problem { Problem }
 import ./resample { Grid, resample }
 
 pub type Image { pub readonly layout: Frozen<Layout>, pub readonly bytes: List<u8> }
+  claim every item in @layout.items { item.end <= @bytes.size }
+  // Every axis is strictly increasing, as it's stored.
+  claim every item in @layout.items {
+    if item.is_axis() { item.is_increasing(@bytes[item.start..item.end]) }
+  }
 
 // The bytes start at the base address, and may go on past the last item. Values that are outside
 // their limits are accepted, since otherwise they couldn't be mended.
@@ -57,6 +62,12 @@ internal fn Image.resampled(self, item: Item, grid: Grid) -> List<u8> fails Prob
 
 // Changes one value. Nothing depends on a constant or a table, so that's done in place.
 internal fn Image.set(edit self, id: Id, at: [Int], value: F64) fails Problem {
+  claim if fails { identical(self, old self) } else { @is_edit_of(old self, id) }
+  claim if succeeds {
+    @item(id).cell_at(at) returns (row, column)
+      and @item(id).is_set(@bytes_of(@item(id)), (old self).bytes_of(@item(id)), row, column, value)
+  }
+
   item = @layout.items[id]
   (row, column) = item.cell_at(at)
   word = item.word_for(row, column, value)
@@ -70,15 +81,42 @@ internal fn Image.set(edit self, id: Id, at: [Int], value: F64) fails Problem {
 }
 
 // Replaces all of an item's bytes.
-internal fn Image.replace(edit self, id: Id, take bytes: List<u8>) fails Problem {
-  if @item(id).is_axis() { @move_axis(id, bytes) } else { @apply([Patch { id, bytes }]) }
+internal fn Image.replace(edit self, id: Id, bytes: [u8]) fails Problem {
+  claim if fails {
+    identical(self, old self)
+  } else {
+    @is_edit_of(old self, id) and @bytes_of(@item(id)) == bytes
+  }
+
+  if @item(id).is_axis() { @move_axis(id, bytes) } else { @put(id, bytes) }
 }
 
 // Every table is worked out before anything is written, so a refusal changes nothing.
 fn Image.move_axis(edit self, axis: Id, bytes: [u8]) fails Problem {
+  require @item(axis).is_axis()
+  claim if fails {
+    identical(self, old self)
+  } else {
+    @is_edit_of(old self, axis) and @bytes_of(@item(axis)) == bytes
+  }
+
   @item(axis).check_increasing(bytes)
   var patches = List<Patch>()
   for id, item in @layout.items {
+    invariant is_in_order(patches)
+    invariant every patch in patches {
+      patch.id < id
+        and @accepts(patch.id, patch.bytes)
+        and (patch.id == axis or @item(patch.id).uses_axis(axis))
+    }
+
+    invariant id <= axis or any patch in patches { patch.id == axis and patch.bytes == bytes }
+    invariant every done in 0..id {
+      done == axis or not @item(done).uses_axis(axis) or any patch in patches {
+        patch.id == done and @follows(@item(done), patch.bytes, axis, bytes)
+      }
+    }
+
     if id == axis {
       patches.push(Patch { id, bytes })
     } else if item.uses_axis(axis) {
@@ -98,8 +136,74 @@ fn Image.grid_with(self, item: Item, axis: Id, bytes: [u8]) -> Grid {
 internal data Patch { id: Id, bytes: List<u8> }
 
 internal fn Image.apply(edit self, patches: [Patch]) {
-  for patch in patches {
-    item = @layout.items[patch.id]
-    @bytes[item.start..item.end].copy_from(patch.bytes)
+  proved require every patch in patches { @accepts(patch.id, patch.bytes) }
+  proved require is_in_order(patches)
+  claim identical(@layout, old @layout) and @bytes.size == old @bytes.size
+  claim every patch in patches { @bytes_of(@item(patch.id)) == patch.bytes }
+  claim every offset in 0..@bytes.size {
+    @bytes[offset] == (old @bytes)[offset]
+      or any patch in patches { @item(patch.id).covers(offset) }
   }
+
+  for index, patch in patches {
+    invariant identical(@layout, old @layout) and @bytes.size == old @bytes.size
+    invariant every done in 0..index { @bytes_of(@item(patches[done].id)) == patches[done].bytes }
+    invariant every offset in 0..@bytes.size {
+      @bytes[offset] == (old @bytes)[offset]
+        or any each in patches { @item(each.id).covers(offset) }
+    }
+
+    @put(patch.id, patch.bytes)
+  }
+}
+
+internal spec fn is_in_order(patches: [Patch]) -> Bool {
+  every later in 0..patches.size {
+    every earlier in 0..later { patches[earlier].id < patches[later].id }
+  }
+}
+
+// Whether this image came from `before` by an edit of one item. If that's an axis, every table that
+// uses it has followed. No other byte has changed.
+internal spec fn Image.is_edit_of(self, before: Image, id: Id) -> Bool {
+  identical(@layout, before.layout)
+    and @bytes.size == before.bytes.size
+    and id < @layout.items.size
+    and (every item in @layout.items {
+      if @item(id).is_axis() and item.uses_axis(id) {
+        before.follows(item, @bytes_of(item), id, @bytes_of(@item(id)))
+      }
+    })
+    and every offset in 0..@bytes.size {
+      @bytes[offset] == before.bytes[offset]
+        or @item(id).covers(offset)
+        or (@item(id).is_axis()
+          and any item in @layout.items { item.uses_axis(id) and item.covers(offset) })
+    }
+}
+
+// Whether a table's new bytes are this image's table, resampled for an axis's new bytes.
+internal spec fn Image.follows(self, item: Item, bytes: [u8], axis: Id, axis_bytes: [u8]) -> Bool {
+  @resampled(item, @grid_with(item, axis, axis_bytes)) returns expected and bytes == expected
+}
+
+// Whether an item can be given these bytes without spoiling an axis.
+internal spec fn Image.accepts(self, id: Id, bytes: [u8]) -> Bool {
+  id < @layout.items.size and (not @item(id).is_axis() or @item(id).is_increasing(bytes))
+}
+
+fn Image.put(edit self, id: Id, bytes: [u8]) {
+  proved require @accepts(id, bytes)
+  claim identical(@layout, old @layout) and @bytes.size == old @bytes.size
+  claim every offset in 0..@bytes.size {
+    @item(id).covers(offset) or @bytes[offset] == (old @bytes)[offset]
+  }
+
+  claim @bytes_of(@item(id)) == bytes
+  claim every other, item in @layout.items {
+    other == id or @bytes_of(item) == (old self).bytes_of(item)
+  }
+
+  item = @layout.items[id]
+  @bytes[item.start..item.end].copy_from(bytes)
 }

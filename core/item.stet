@@ -28,6 +28,9 @@ pub data Item {
   packing: Packing,
   encoding: Encoding,
 }
+  where end == start + rows * columns * packing.width,
+    (row_axis is not none) == (definition.shape is :map(_)),
+    (column_axis is not none) == (definition.shape is :curve(_) | :map(_))
 
 pub fn Item.name(self) -> Str { @definition.name }
 
@@ -40,8 +43,14 @@ pub fn Item.is_table(self) -> Bool { @column_axis is not none }
 // Whether two items have the same size and definition, apart from where and in what order their
 // bytes lie.
 pub fn Item.is_defined_like(self, other: Item) -> Bool {
-  @rows == other.rows and @columns == other.columns and @definition.is_like(other.definition)
+  @rows == other.rows
+    and @columns == other.columns
+    and @definition.shape.is_like(other.definition.shape)
+    and @definition.unit == other.definition.unit
+    and @encoding.is_same_as(other.encoding)
 }
+
+pub spec fn Item.covers(self, offset: Int) -> Bool { @start <= offset < @end }
 
 pub fn Item.uses_axis(self, axis: Id) -> Bool { @row_axis == axis or @column_axis == axis }
 
@@ -104,6 +113,14 @@ pub fn Item.values(self, bytes: [u8]) -> List<F64> {
 }
 
 pub inline fn Item.store(self, edit bytes: [u8], row: Int, column: Int, word: u32) {
+  require bytes.size == @end - @start, 0 <= row < @rows, 0 <= column < @columns
+  claim bytes.size == old bytes.size and @word(bytes, row, column) == word
+  claim every r in 0..@rows {
+    every c in 0..@columns {
+      (r == row and c == column) or @word(bytes, r, c) == @word(old bytes, r, c)
+    }
+  }
+
   @packing.store(edit bytes, @slot(row, column), word)
 }
 
@@ -122,13 +139,77 @@ fn Item.out_of_range(self, row: Int, column: Int, value: F64) -> OutOfRange {
   OutOfRange { at, value, min: @definition.min, max: @definition.max }
 }
 
+// Whether a value is within the limits, and a cell holds its word, which is within them too.
+pub spec fn Item.holds_at(self, bytes: [u8], row: Int, column: Int, value: F64) -> Bool {
+  @encoding.allows(value)
+    and @encoding.encode(value) == @word(bytes, row, column)
+    and @encoding.allows(@value(bytes, row, column))
+}
+
+// Whether one cell has been given a value, and the others have the words that they had before.
+pub spec fn Item.is_set(
+  self,
+  bytes: [u8],
+  before: [u8],
+  row: Int,
+  column: Int,
+  value: F64,
+) -> Bool {
+  @holds_at(bytes, row, column, value) and every r in 0..@rows {
+    every c in 0..@columns {
+      (r == row and c == column) or @word(bytes, r, c) == @word(before, r, c)
+    }
+  }
+}
+
+pub spec fn Item.holds(self, bytes: [u8], values: [F64]) -> Bool {
+  bytes.size == @end - @start and values.size == @rows * @columns and every row in 0..@rows {
+    every column in 0..@columns {
+      @holds_at(bytes, row, column, values[row * @columns + column])
+    }
+  }
+}
+
+// Whether each cell holds exactly the word that it does in another item.
+pub spec fn Item.has_words_of(self, bytes: [u8], other: Item, other_bytes: [u8]) -> Bool {
+  bytes.size == @end - @start and every row in 0..@rows {
+    every column in 0..@columns { @has_word_of(bytes, other, other_bytes, row, column) }
+  }
+}
+
+spec fn Item.has_word_of(
+  self,
+  bytes: [u8],
+  other: Item,
+  other_bytes: [u8],
+  row: Int,
+  column: Int,
+) -> Bool {
+  opaque
+  @word(bytes, row, column) == other.word(other_bytes, row, column)
+}
+
 // Returns the bytes that would hold these values.
 pub fn Item.encode(self, values: [F64]) -> List<u8> fails Problem {
+  claim if succeeds { @holds(result, values) }
+
   if values.size != @rows * @columns { fail @problem(:wrong_count(@rows * @columns)) }
 
   var bytes = List.filled(@end - @start, u8(0))
   for row in 0..@rows {
+    invariant bytes.size == @end - @start
+    invariant every r in 0..row {
+      every c in 0..@columns { @holds_at(bytes, r, c, values[r * @columns + c]) }
+    }
+
     for column in 0..@columns {
+      invariant bytes.size == @end - @start
+      invariant every r in 0..row {
+        every c in 0..@columns { @holds_at(bytes, r, c, values[r * @columns + c]) }
+      }
+
+      invariant every c in 0..column { @holds_at(bytes, row, c, values[row * @columns + c]) }
+
       @store(edit bytes, row, column, @word_for(row, column, values[row * @columns + column]))
     }
   }
@@ -138,7 +219,8 @@ pub fn Item.encode(self, values: [F64]) -> List<u8> fails Problem {
 
 // Returns the bytes that would hold exactly the words that another item has.
 pub fn Item.repack(self, other: Item, other_bytes: [u8]) -> List<u8> {
-  require @is_defined_like(other)
+  require @is_defined_like(other), other_bytes.size == other.end - other.start
+  claim @has_words_of(result, other, other_bytes)
 
   if @packing == other.packing and @is_columns_first() == other.is_columns_first() {
     return copy other_bytes
@@ -146,7 +228,19 @@ pub fn Item.repack(self, other: Item, other_bytes: [u8]) -> List<u8> {
 
   var bytes = List.filled(@end - @start, u8(0))
   for row in 0..@rows {
+    invariant bytes.size == @end - @start
+    invariant every r in 0..row {
+      every c in 0..@columns { @word(bytes, r, c) == other.word(other_bytes, r, c) }
+    }
+
     for column in 0..@columns {
+      invariant bytes.size == @end - @start
+      invariant every r in 0..row {
+        every c in 0..@columns { @word(bytes, r, c) == other.word(other_bytes, r, c) }
+      }
+
+      invariant every c in 0..column { @word(bytes, row, c) == other.word(other_bytes, row, c) }
+
       @store(edit bytes, row, column, other.word(other_bytes, row, column))
     }
   }
@@ -154,12 +248,69 @@ pub fn Item.repack(self, other: Item, other_bytes: [u8]) -> List<u8> {
   bytes
 }
 
+// Whether an axis's physical points are finite, and each is above the one before it.
+pub spec fn Item.is_increasing(self, bytes: [u8]) -> Bool {
+  bytes.size == @end - @start
+    and (every point in 0..@columns { @value(bytes, 0, point).is_finite() })
+    and every point in 1..@columns { @value(bytes, 0, point - 1) < @value(bytes, 0, point) }
+}
+
 // Looks at the points as they are stored, so it also refuses two that were rounded together.
 pub fn Item.check_increasing(self, bytes: [u8]) fails Problem {
+  require bytes.size == @end - @start
+  claim succeeds == @is_increasing(bytes)
+
   var previous = -F64.infinity()
   for point in 0..@columns {
+    invariant identical(
+      previous,
+      if point == 0 { -F64.infinity() } else { @value(bytes, 0, point - 1) },
+    )
+    invariant every done in 0..point { @value(bytes, 0, done).is_finite() }
+    invariant every done in 1..point { @value(bytes, 0, done - 1) < @value(bytes, 0, done) }
+
     value = @value(bytes, 0, point)
     if not (value.is_finite() and previous < value) { fail @problem(:not_increasing(point)) }
     previous = value
   }
+}
+
+pub proof fn same_words_increase_alike(item: Item, bytes: [u8], other: Item, other_bytes: [u8]) {
+  require item.is_defined_like(other), other_bytes.size == other.end - other.start
+  require item.has_words_of(bytes, other, other_bytes)
+  claim if other.is_increasing(other_bytes) { item.is_increasing(bytes) }
+
+  prove every point in 0..item.columns {
+    identical(item.value(bytes, 0, point), other.value(other_bytes, 0, point))
+  } by {
+    same_value(item, bytes, other, other_bytes, 0, point)
+  }
+
+  prove every point in 1..item.columns {
+    identical(item.value(bytes, 0, point - 1), other.value(other_bytes, 0, point - 1))
+  } by {
+    same_value(item, bytes, other, other_bytes, 0, point - 1)
+  }
+}
+
+proof fn same_value(
+  item: Item,
+  bytes: [u8],
+  other: Item,
+  other_bytes: [u8],
+  row: Int,
+  column: Int,
+) {
+  require item.is_defined_like(other), other_bytes.size == other.end - other.start
+  require item.has_words_of(bytes, other, other_bytes),
+    0 <= row < item.rows,
+    0 <= column < item.columns
+  claim identical(item.value(bytes, row, column), other.value(other_bytes, row, column))
+
+  prove item.has_word_of(bytes, other, other_bytes, row, column)
+  prove item.word(bytes, row, column) == other.word(other_bytes, row, column)
+  prove identical(item.encoding, other.encoding)
+
+  spec word = item.word(bytes, row, column)
+  prove identical(item.encoding.decode(word), other.encoding.decode(word))
 }

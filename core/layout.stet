@@ -7,6 +7,10 @@ import ./item { Count, Id, Item, address_space }
 
 // A description that has been checked. Its items are in order of address.
 pub type Layout { internal readonly items: List<Item>, ids: Map<Text, Id> }
+  // No two items share a byte.
+  claim every later in 0..@items.size {
+    every earlier in 0..later { @items[earlier].end <= @items[later].start }
+  }
 
 pub data InvalidDescription { item: Text, flaw: Flaw }
 

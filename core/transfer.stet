@@ -1,7 +1,7 @@
 // Carries a tune from one firmware's image into another's. Items are matched by name.
 
 import ./image { Image, Patch }
-import ./item { Id, Item }
+import ./item { Id, Item, same_words_increase_alike }
 import ./problem { Problem }
 import ./report { Entry, Obstacle, Outcome, Report }
 import ./resample { Grid, resample, transpose }
@@ -11,14 +11,42 @@ type Carried { bytes: List<u8>, outcome: Outcome }
 
 // Every item is worked out before anything is written, so a failure changes nothing.
 pub fn transfer(source: Image, edit target: Image) -> Report fails Problem {
+  claim if fails { identical(target, old target) }
+  claim identical(target.layout, old target.layout)
+  claim if succeeds {
+    every item in target.layout.items {
+      keeps_if_unchanged(source, old target, item, target.bytes_of(item))
+    }
+  }
+
+  claim if succeeds {
+    (every item in target.layout.items {
+      any entry in result.entries { entry.item == item.name() }
+    }) and every item in source.layout.items { is_listed_if_removed(result.entries, target, item) }
+  }
+
   var patches = List<Patch>(), entries = List<Entry>()
   for id, item in target.layout.items {
+    invariant patches.size == id and entries.size == id
+    invariant every done in 0..id { entries[done].item == target.item(done).name() }
+    invariant every done in 0..id {
+      keeps_if_unchanged(source, target, target.item(done), patches[done].bytes)
+    }
+
+    invariant every done, patch in patches {
+      patch.id == done and target.accepts(done, patch.bytes)
+    }
+
     Carried { bytes, outcome } = carry(source, target, item)
     patches.push(Patch { id, bytes })
     entries.push(Entry { item: item.name(), outcome })
   }
 
-  for item in source.layout.items {
+  for id, item in source.layout.items {
+    invariant entries.size >= target.layout.items.size
+    invariant every done, each in target.layout.items { entries[done].item == each.name() }
+    invariant every done in 0..id { is_listed_if_removed(entries, target, source.item(done)) }
+
     if target.layout.find(item.name()) is none {
       entries.push(Entry { item: item.name(), outcome: :left_behind(:removed) })
     }
@@ -28,7 +56,25 @@ pub fn transfer(source: Image, edit target: Image) -> Report fails Problem {
   Report { entries }
 }
 
+// Whether these bytes have the source's exact words, if the item and its axes are unchanged.
+pub spec fn keeps_if_unchanged(source: Image, target: Image, item: Item, bytes: [u8]) -> Bool {
+  if source.layout.find(item.name()) is some(id)
+      and is_unchanged(source, source.item(id), target, item) {
+    item.has_words_of(bytes, source.item(id), source.bytes_of(source.item(id)))
+  }
+}
+
+pub spec fn is_listed_if_removed(entries: [Entry], target: Image, item: Item) -> Bool {
+  target.layout.find(item.name()) is not none or any entry in entries {
+    entry.item == item.name() and entry.outcome is :left_behind(:removed)
+  }
+}
+
 fn carry(source: Image, target: Image, item: Item) -> Carried fails Problem {
+  proved require if item.is_axis() { item.is_increasing(target.bytes_of(item)) }
+  claim if succeeds and item.is_axis() { item.is_increasing(result.bytes) }
+  claim if succeeds { keeps_if_unchanged(source, target, item, result.bytes) }
+
   if item.is_table() {
     carry_table(source, target, item)
   } else {
@@ -129,7 +175,14 @@ fn quantities(image: Image, item: Item) -> List<(Text, Text)> {
 }
 
 fn copied(source: Image, tuned: Item, item: Item) -> Carried {
-  Carried { bytes: item.repack(tuned, source.bytes_of(tuned)), outcome: :copied }
+  claim result.outcome is :copied and item.has_words_of(result.bytes, tuned, source.bytes_of(tuned))
+  claim if item.is_axis() and tuned.is_increasing(source.bytes_of(tuned)) {
+    item.is_increasing(result.bytes)
+  }
+
+  bytes = item.repack(tuned, source.bytes_of(tuned))
+  proof same_words_increase_alike(item, bytes, tuned, source.bytes_of(tuned))
+  Carried { bytes, outcome: :copied }
 }
 
 fn converted(item: Item, values: [F64]) -> Carried fails Obstacle {

@@ -23,6 +23,11 @@ pub inline fn Packing.load(self, bytes: [u8], slot: Int) -> u32 {
 }
 
 pub inline fn Packing.store(self, edit bytes: [u8], slot: Int, word: u32) {
+  claim bytes.size == old bytes.size and @load(bytes, slot) == word
+  claim every other in 0..bytes.size / @width {
+    other == slot or @load(bytes, other) == @load(old bytes, other)
+  }
+
   match self {
     :byte => bytes[slot] = u8(word)
     :little_16 => bytes.store_le16(2 * slot, u16(word))
