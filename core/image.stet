@@ -55,6 +55,8 @@ internal fn Image.grid(self, item: Item) -> Grid {
 
 // Returns the bytes that an item would have if its axes had these points.
 internal fn Image.resampled(self, item: Item, grid: Grid) -> List<u8> fails Problem {
+  claim if succeeds { result == @bytes_of(item) or item.is_within_limits(result) }
+
   current = @grid(item)
   if grid == current { return copy @bytes_of(item) }
   item.encode(resample(item.values(@bytes_of(item)), current, grid))
@@ -63,10 +65,7 @@ internal fn Image.resampled(self, item: Item, grid: Grid) -> List<u8> fails Prob
 // Changes one value. Nothing depends on a constant or a table, so that's done in place.
 internal fn Image.set(edit self, id: Id, at: [Int], value: F64) fails Problem {
   claim if fails { identical(self, old self) } else { @is_edit_of(old self, id) }
-  claim if succeeds {
-    @item(id).cell_at(at) returns (row, column)
-      and @item(id).is_set(@bytes_of(@item(id)), (old self).bytes_of(@item(id)), row, column, value)
-  }
+  claim if succeeds { @has_set(old self, id, at, value) }
 
   item = @layout.items[id]
   (row, column) = item.cell_at(at)
@@ -180,6 +179,13 @@ internal spec fn Image.is_edit_of(self, before: Image, id: Id) -> Bool {
         or (@item(id).is_axis()
           and any item in @layout.items { item.uses_axis(id) and item.covers(offset) })
     }
+}
+
+// Whether the cell at a position has been given a value, and the item's other cells are as before.
+internal spec fn Image.has_set(self, before: Image, id: Id, at: [Int], value: F64) -> Bool {
+  item = @item(id)
+  item.cell_at(at) returns (row, column)
+    and item.is_set(@bytes_of(item), before.bytes_of(item), row, column, value)
 }
 
 // Whether a table's new bytes are this image's table, resampled for an axis's new bytes.

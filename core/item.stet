@@ -170,6 +170,12 @@ pub spec fn Item.holds(self, bytes: [u8], values: [F64]) -> Bool {
   }
 }
 
+pub spec fn Item.is_within_limits(self, bytes: [u8]) -> Bool {
+  bytes.size == @end - @start and every row in 0..@rows {
+    every column in 0..@columns { @encoding.allows(@value(bytes, row, column)) }
+  }
+}
+
 // Whether each cell holds exactly the word that it does in another item.
 pub spec fn Item.has_words_of(self, bytes: [u8], other: Item, other_bytes: [u8]) -> Bool {
   bytes.size == @end - @start and every row in 0..@rows {
@@ -191,7 +197,7 @@ spec fn Item.has_word_of(
 
 // Returns the bytes that would hold these values.
 pub fn Item.encode(self, values: [F64]) -> List<u8> fails Problem {
-  claim if succeeds { @holds(result, values) }
+  claim if succeeds { @holds(result, values) and @is_within_limits(result) }
 
   if values.size != @rows * @columns { fail @problem(:wrong_count(@rows * @columns)) }
 

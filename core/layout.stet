@@ -11,6 +11,17 @@ pub type Layout { internal readonly items: List<Item>, ids: Map<Text, Id> }
   claim every later in 0..@items.size {
     every earlier in 0..later { @items[earlier].end <= @items[later].start }
   }
+  // A name finds its own item, and a table is linked to the axes that it names.
+  claim every id, item in @items { @ids.get(item.name()) == id and is_linked(item, @ids) }
+  claim every name, id in @ids { id < @items.size and @items[id].name() == name }
+
+spec fn is_linked(item: Item, ids: Map<Text, Id>) -> Bool {
+  match item.definition.shape {
+    :constant | :axis(_) => true
+    :curve(axis) => item.column_axis == ids.get(axis)
+    :map(axes) => item.row_axis == ids.get(axes.rows) and item.column_axis == ids.get(axes.columns)
+  }
+}
 
 pub data InvalidDescription { item: Text, flaw: Flaw }
 
@@ -43,7 +54,12 @@ pub fn Layout.new(description: Description) -> Layout fails InvalidDescription {
   ids = ids_by_name(definitions)
 
   var items = List<Item>()
-  for definition in definitions {
+  for id, definition in definitions {
+    invariant items.size == id
+    invariant every done, item in items {
+      item.name() == definitions[done].name and is_linked(item, ids)
+    }
+
     item = place(definition, description, definitions, ids)
     if items.last() is some(previous) and previous.end > item.start {
       fail InvalidDescription { item: item.name(), flaw: :overlaps(previous.name()) }
@@ -66,6 +82,14 @@ pub fn Layout.definitions(self) -> List<Definition> { @items.map(item => item.de
 internal fn Layout.find(self, name: Str) -> Id? { @ids.get(name) }
 
 fn ids_by_name(definitions: [Definition]) -> Map<Text, Id> fails InvalidDescription {
+  claim if succeeds {
+    every id, definition in definitions { result.get(definition.name) == id }
+  }
+
+  claim if succeeds {
+    every name, id in result { id < definitions.size and definitions[id].name == name }
+  }
+
   var ids = Map<Text, Id>()
   for id, definition in definitions {
     if ids.has(definition.name) { fail flawed(definition, :duplicate_name) }

@@ -4,11 +4,13 @@ import ./image { Image }
 import ./layout { Layout }
 import ./problem { Problem }
 import ./report { Report }
-import ./transfer { transfer }
+import ./transfer { keeps_if_unchanged, transfer }
 
 // A tuning session. Edits go to the working image, and the reference image is there to compare it
 // with and to go back to.
 pub type Tune { pub readonly working: Image, pub readonly reference: Image }
+  claim identical(@working.layout, @reference.layout)
+  claim every pub method except [keep_as_reference] { identical(@reference, old @reference) }
 
 // Both images start as `bytes`, whose first byte is at the description's base address. It fails if
 // an item goes past their end, or if an axis in them isn't strictly increasing.
@@ -21,12 +23,26 @@ pub fn Tune.new(take layout: Layout, take bytes: List<u8>) -> Tune fails Problem
 // constant, [point] for an axis or a curve, and [row, column] for a map. Moving a point of an axis
 // resamples every table that uses it. A refused edit changes nothing.
 pub fn Tune.set(edit self, name: Str, value: F64, at: [Int] = []) fails Problem {
+  claim if fails { identical(self, old self) }
+  claim if succeeds {
+    @working.layout.find(name) is some(id)
+      and @working.is_edit_of(old @working, id)
+      and @working.has_set(old @working, id, at, value)
+  }
+
   @working.set(@working.id_of(name), at, value)
 }
 
 // Stores all of an item's values, as `set` stores one. A map's go row by row, whichever order
 // memory has. If one value is refused, none is stored.
 pub fn Tune.set_values(edit self, name: Str, values: [F64]) fails Problem {
+  claim if fails { identical(self, old self) }
+  claim if succeeds {
+    @working.layout.find(name) is some(id)
+      and @working.is_edit_of(old @working, id)
+      and @working.item(id).holds(@working.bytes_of(@working.item(id)), values)
+  }
+
   id = @working.id_of(name)
   @working.replace(id, @working.item(id).encode(values))
 }
@@ -45,6 +61,11 @@ pub fn Tune.changed(self) -> List<Text> {
 // the points that it has now. Reverting an axis resamples its tables like any other change to it,
 // so revert them afterward to get their exact values back.
 pub fn Tune.revert(edit self, name: Str) fails Problem {
+  claim if fails { identical(self, old self) }
+  claim if succeeds {
+    @working.layout.find(name) is some(id) and @working.is_edit_of(old @working, id)
+  }
+
   id = @working.id_of(name)
   item = @working.item(id)
   bytes = @reference.resampled(item, @working.grid(item))
@@ -61,5 +82,12 @@ pub fn Tune.keep_as_reference(edit self) { @reference = @working }
 // each item. It fails, and changes nothing, only if one of this firmware's own tables has to follow
 // a tuned axis but holds a value outside its limits. Mend that value, and try again.
 pub fn Tune.transfer_from(edit self, source: Image) -> Report fails Problem {
+  claim if fails { identical(self, old self) }
+  claim if succeeds {
+    every item in @working.layout.items {
+      keeps_if_unchanged(source, old @working, item, @working.bytes_of(item))
+    }
+  }
+
   transfer(source, edit @working)
 }
