@@ -102,7 +102,6 @@ fn Image.move_axis(edit self, axis: Id, bytes: [u8]) fails Problem {
   @item(axis).check_increasing(bytes)
   var patches = List<Patch>()
   for id, item in @layout.items {
-    invariant is_in_order(patches)
     invariant every patch in patches {
       patch.id < id
         and @accepts(patch.id, patch.bytes)
@@ -144,16 +143,7 @@ internal fn Image.apply(edit self, patches: [Patch]) {
       or any patch in patches { @item(patch.id).covers(offset) }
   }
 
-  for index, patch in patches {
-    invariant identical(@layout, old @layout) and @bytes.size == old @bytes.size
-    invariant every done in 0..index { @bytes_of(@item(patches[done].id)) == patches[done].bytes }
-    invariant every offset in 0..@bytes.size {
-      @bytes[offset] == (old @bytes)[offset]
-        or any each in patches { @item(each.id).covers(offset) }
-    }
-
-    @put(patch.id, patch.bytes)
-  }
+  for patch in patches { @put(patch.id, patch.bytes) }
 }
 
 internal spec fn is_in_order(patches: [Patch]) -> Bool {

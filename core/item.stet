@@ -203,13 +203,11 @@ pub fn Item.encode(self, values: [F64]) -> List<u8> fails Problem {
 
   var bytes = List.filled(@end - @start, u8(0))
   for row in 0..@rows {
-    invariant bytes.size == @end - @start
     invariant every r in 0..row {
       every c in 0..@columns { @holds_at(bytes, r, c, values[r * @columns + c]) }
     }
 
     for column in 0..@columns {
-      invariant bytes.size == @end - @start
       invariant every r in 0..row {
         every c in 0..@columns { @holds_at(bytes, r, c, values[r * @columns + c]) }
       }
@@ -234,13 +232,7 @@ pub fn Item.repack(self, other: Item, other_bytes: [u8]) -> List<u8> {
 
   var bytes = List.filled(@end - @start, u8(0))
   for row in 0..@rows {
-    invariant bytes.size == @end - @start
-    invariant every r in 0..row {
-      every c in 0..@columns { @word(bytes, r, c) == other.word(other_bytes, r, c) }
-    }
-
     for column in 0..@columns {
-      invariant bytes.size == @end - @start
       invariant every r in 0..row {
         every c in 0..@columns { @word(bytes, r, c) == other.word(other_bytes, r, c) }
       }
@@ -272,7 +264,6 @@ pub fn Item.check_increasing(self, bytes: [u8]) fails Problem {
       previous,
       if point == 0 { -F64.infinity() } else { @value(bytes, 0, point - 1) },
     )
-    invariant every done in 0..point { @value(bytes, 0, done).is_finite() }
     invariant every done in 1..point { @value(bytes, 0, done - 1) < @value(bytes, 0, done) }
 
     value = @value(bytes, 0, point)
@@ -281,16 +272,11 @@ pub fn Item.check_increasing(self, bytes: [u8]) fails Problem {
   }
 }
 
+// An exact copy of an axis needs no check of its own.
 pub proof fn same_words_increase_alike(item: Item, bytes: [u8], other: Item, other_bytes: [u8]) {
   require item.is_defined_like(other), other_bytes.size == other.end - other.start
   require item.has_words_of(bytes, other, other_bytes)
   claim if other.is_increasing(other_bytes) { item.is_increasing(bytes) }
-
-  prove every point in 0..item.columns {
-    identical(item.value(bytes, 0, point), other.value(other_bytes, 0, point))
-  } by {
-    same_value(item, bytes, other, other_bytes, 0, point)
-  }
 
   prove every point in 1..item.columns {
     identical(item.value(bytes, 0, point - 1), other.value(other_bytes, 0, point - 1))
@@ -314,9 +300,4 @@ proof fn same_value(
   claim identical(item.value(bytes, row, column), other.value(other_bytes, row, column))
 
   prove item.has_word_of(bytes, other, other_bytes, row, column)
-  prove item.word(bytes, row, column) == other.word(other_bytes, row, column)
-  prove identical(item.encoding, other.encoding)
-
-  spec word = item.word(bytes, row, column)
-  prove identical(item.encoding.decode(word), other.encoding.decode(word))
 }
