@@ -51,16 +51,23 @@ inline fn Storage.nearest(self, number: F64) -> F64 {
 // outside a limit of 0.3.
 type Scale { multiplier: F64, addend: F64, divisor: F64 }
 
-// An F64 holds every whole number of this many digits.
+// An F64 holds every whole number up to this limit, and so every one of this many digits.
+const exact_limit = 1 << 53
 const exact_digits = 15
 
 fn Scale.new(factor: F64, offset: F64) -> Scale {
   for places in 0..=exact_digits {
-    divisor = F64.from_decimal(1, places)
-    multiplier = (factor * divisor).round()
-    addend = (offset * divisor).round()
-    if multiplier / divisor == factor and addend / divisor == offset {
-      return Scale { multiplier, addend, divisor }
+    divisor = 10.pow(places)
+    multiplier = (factor * F64(divisor)).round().to_int(-exact_limit, exact_limit) else break
+    addend = (offset * F64(divisor)).round().to_int(-exact_limit, exact_limit) else break
+    if F64(multiplier) / F64(divisor) == factor and F64(addend) / F64(divisor) == offset {
+      // In lowest terms, a factor such as 1/32768 multiplies without rounding.
+      common = divisor.gcd(multiplier).gcd(addend)
+      return Scale {
+        multiplier: F64(multiplier / common),
+        addend: F64(addend / common),
+        divisor: F64(divisor / common),
+      }
     }
   }
 

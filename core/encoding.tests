@@ -71,3 +71,8 @@ test "a scale that can't tell values apart is refused" {
   expect Encoding(:int16, each(0.0, 1e308, F64.nan(), F64.infinity()), 0.0, 0.0, 1.0) is none
   expect Encoding(:int16, 1.0, each(1e300, F64.nan(), F64.infinity()), 0.0, 1.0) is none
 }
+
+test "a binary factor reads exactly, even with 32 bits" (word: u32) {
+  fixed_point = encoding(:uint32, 1.0 / 32_768.0, 0.0, 0.0, 1e6)
+  expect fixed_point.decode(word) == F64(word) / 32_768.0
+}
