@@ -20,3 +20,20 @@
 5. The reference image changes only when I ask for that.
 6. An item whose definition is unchanged keeps its exact stored values in new firmware.
 7. Nothing is lost silently in a transfer: whatever could not follow is listed, with the reason.
+
+## Other rules
+- A value halfway between two steps goes to the even stored number.
+- A value just outside a limit is refused, even if it would round to a step inside.
+- Limits may be wider than the storage. A value that the storage can't hold is then refused.
+- The limit of a `float32` item is widened to the nearest float, so that 0.1f is within a limit of 0.1.
+- A factor may be negative. An axis's stored numbers then have to fall, so that its points rise.
+- An image is refused if an axis in it isn't finite and strictly increasing. An axis may have one point.
+- An axis can't move while that would give one of its tables a value outside its limits. The refusal
+  names the table and the cell. A transfer fails as a whole in the same way, if that table gets no
+  tuned values of its own.
+- Reverting an axis resamples its tables. Reverting a table whose axis has moved resamples the
+  reference's table onto the points that it has now.
+- An item follows in a transfer whole or not at all, and is never clamped to new limits.
+- An axis whose number of points has changed keeps the new firmware's points.
+- A table follows only if its axes have the same names and units as before.
+- A description in JSON is refused if it has a field that we don't know.

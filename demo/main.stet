@@ -5,11 +5,8 @@ import calibration { Image, Layout, Tune }
 // A real tool would read the descriptions and the images from files.
 const old_description: [u8] = embed "old.json"
 const new_description: [u8] = embed "new.json"
-const old_firmware: List<u8> = [0x20, 3, 5, 0, 40, 120, 2, 16, 10, 30, 70, 20, 120, 12, 80, 4, 40]
-
-const new_firmware: List<u8> = [
-  20, 12, 4, 120, 80, 40, 2, 16, 0, 40, 120, 4, 12, 28, 90, 50, 10, 0, 0x20, 3,
-]
+const old_firmware: [u8] = embed "old.bin"
+const new_firmware: [u8] = embed "new.bin"
 
 fn show(title: Str, image: Image) {
   Console.print(title)
