@@ -42,10 +42,6 @@ inline fn Storage.word_for(self, number: F64) -> u32? {
   }
 }
 
-inline fn Storage.nearest(self, number: F64) -> F64 {
-  if self is :float32 { F64(F32(number)) } else { number.round_half_even() }
-}
-
 // A physical value is (number * multiplier + addend) / divisor. With a divisor, a factor of 0.1 can
 // be exact, so a stored 3 reads as 0.3. Otherwise it would read as 0.30000000000000004, and be
 // outside a limit of 0.3.
@@ -80,6 +76,20 @@ inline fn Scale.to_physical(self, number: F64) -> F64 {
 
 inline fn Scale.to_number(self, value: F64) -> F64 { (value * @divisor - @addend) / @multiplier }
 
+// Returns the whole number whose value is nearest, or the even one at a tie.
+inline fn Scale.nearest_whole(self, value: F64) -> F64 {
+  number = @to_number(value)
+  nearest = number.round_half_even()
+  if (number - nearest).abs() < 0.49 { return nearest }
+
+  // The number is too rough to show a tie, since 1.015 * 100 is 101.49999999999999. But 101.5 reads
+  // as exactly 1.015, so the physical values are compared.
+  middle = number.floor() + 0.5
+  halfway = @to_physical(middle)
+  if value == halfway { return middle.round_half_even() }
+  if (value > halfway) == (@multiplier > 0.0) { middle + 0.5 } else { middle - 0.5 }
+}
+
 // One item's storage, scale and limits.
 pub type Encoding { storage: Storage, scale: Scale, min: F64, max: F64 }
 
@@ -92,8 +102,8 @@ pub fn Encoding.new(storage: Storage, factor: F64, offset: F64, min: F64, max: F
   var encoding = Encoding { storage, scale, min, max }
   if storage is :float32 {
     // The firmware's 0.1f is a little over 0.1, but it has to count as within a limit of 0.1.
-    low = scale.to_physical(storage.nearest(scale.to_number(min)))
-    high = scale.to_physical(storage.nearest(scale.to_number(max)))
+    low = scale.to_physical(encoding.nearest(min))
+    high = scale.to_physical(encoding.nearest(max))
     if low.is_finite() and low < min { encoding.min = low }
     if high.is_finite() and high > max { encoding.max = high }
   }
@@ -120,6 +130,11 @@ pub inline fn Encoding.decode(self, word: u32) -> F64 {
   @scale.to_physical(@storage.number_in(word))
 }
 
+// Returns the stored number that is nearest to a physical value, whether or not it fits.
+inline fn Encoding.nearest(self, value: F64) -> F64 {
+  if @storage is :float32 { F64(F32(@scale.to_number(value))) } else { @scale.nearest_whole(value) }
+}
+
 // Returns the nearest word whose value is within the limits. Returns none if the value itself is
 // outside them, or is too large for the storage.
 pub inline fn Encoding.encode(self, value: F64) -> u32? {
@@ -127,7 +142,7 @@ pub inline fn Encoding.encode(self, value: F64) -> u32? {
 
   if not @allows(value) { return none }
   exact = @scale.to_number(value)
-  nearest = @storage.nearest(exact)
+  nearest = @nearest(value)
   word = try @storage.word_for(nearest)
   if @allows(@decode(word)) { return word }
 

@@ -76,3 +76,21 @@ test "a binary factor reads exactly, even with 32 bits" (word: u32) {
   fixed_point = encoding(:uint32, 1.0 / 32_768.0, 0.0, 0.0, 1e6)
   expect fixed_point.decode(word) == F64(word) / 32_768.0
 }
+
+test "a tie goes to the even number with a decimal factor too" {
+  expect encoding(:uint16, 0.01, 0.0, 0.0, 9.0).encode(1.015) == 102
+}
+
+test "only a tie goes to the even number, and the floats beside it go to the nearest" {
+  // The factor and the offset are in millionths.
+  factor = each(10_000, 1_000, 100_000, 50_000, 300_000, 2, 500_000, -10_000, -700_000)
+  offset = each(0, -273_150_000, 1_234_567)
+  start = each(-500, 32_000, -2_147_483_000, 2_147_482_000)
+  wide = encoding(:int32, F64.from_decimal(factor, -6), F64.from_decimal(offset, -6), -1e12, 1e12)
+  for number in start..start + 1_000 {
+    tie = F64.from_decimal(number * factor + factor / 2 + offset, -6)
+    expect wide.encode(tie) == u32.wrap(number + number.floor_mod(2))
+    expect wide.encode(tie.nextafter(tie - F64(factor))) == u32.wrap(number)
+    expect wide.encode(tie.nextafter(tie + F64(factor))) == u32.wrap(number + 1)
+  }
+}

@@ -63,6 +63,14 @@ test "a new scale keeps the physical value, and the report says how far it was r
   expect lines == ["max_torque was converted, and rounded by up to 0.23"]
 }
 
+test "a value that is halfway between two steps of its new scale goes to the even one" {
+  thousandths = steering.redefined("max_torque", item => item.factor = 0.001)
+  var source = steering.open(thousandths, steering.firmware()), tune = steering.tune()
+  source.set("max_torque", 1.015)
+  _ = tune.transfer_from(source.working)
+  expect tune.working.get("max_torque") == 1.02
+}
+
 test "a table with one value over its new limit stays behind, but still follows its axis" {
   (tune, lines) = transferred(steering.redefined("damping", item => item.max = 8.0))
   expect lines == ["damping could not follow, because 8.1 at [1] is outside 0 to 8"]
