@@ -141,12 +141,12 @@ pub inline fn Encoding.encode(self, value: F64) -> u32? {
   claim if result is some(word) { @allows(value) and @allows(@decode(word)) }
 
   if not @allows(value) { return none }
-  exact = @scale.to_number(value)
   nearest = @nearest(value)
   word = try @storage.word_for(nearest)
   if @allows(@decode(word)) { return word }
 
-  // A limit lies between two steps, and rounding went past it.
-  inner = try @storage.word_for(if nearest > exact { nearest - 1.0 } else { nearest + 1.0 })
+  // The nearest step reads as just past a limit, so take the next one back.
+  is_too_large = (@decode(word) > @max) == (@scale.multiplier > 0.0)
+  inner = try @storage.word_for(if is_too_large { nearest - 1.0 } else { nearest + 1.0 })
   if @allows(@decode(inner)) { inner } else { none }
 }

@@ -94,3 +94,29 @@ test "only a tie goes to the even number, and the floats beside it go to the nea
     expect wide.encode(tie.nextafter(tie + F64(factor))) == u32.wrap(number + 1)
   }
 }
+
+test "a limit is accepted, even if its own step reads as a little beyond it" {
+  // With a factor of 1/60, the step for -0.1 reads as -0.10000000000000142.
+  factor = each(1.0 / 60.0, -1.0 / 60.0, 1.0 / 3.0, 100.0 / 255.0)
+  sign = each(1.0, -1.0)
+  for tenths in 3..1_000 {
+    limit = sign * F64(tenths) / 10.0
+    minutes = encoding(:int16, factor, -40.0, -limit.abs(), limit.abs())
+    expect minutes.encode(limit) is some(word)
+      and (minutes.decode(word) - limit).abs() <= factor.abs() * 1.000_001
+  }
+}
+
+test "a float with an offset accepts its limits, and stores them closely" {
+  (factor, offset) = (each(1.0, 0.1, -0.01, 1.0 / 60.0), each(0.0, -273.15, 0.1, 0.3, 40.0))
+  for hundredths in -300..300 {
+    limit = F64(hundredths) / 100.0
+    for gain in [
+      encoding(:float32, factor, offset, limit, 9.0),
+      encoding(:float32, factor, offset, -9.0, limit),
+    ] {
+      expect gain.encode(limit) is some(word) and gain.decode(word).is_near(limit, 1e-4)
+      expect gain.encode(limit) is some(word) and gain.encode(gain.decode(word)) == word
+    }
+  }
+}
