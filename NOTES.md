@@ -23,6 +23,8 @@
 
 ## Other rules
 - A value halfway between two steps goes to the even stored number.
+- A resampled value that is within a millionth of a step of such a tie, or of a limit, counts as being
+  on it, since the arithmetic isn't exact. A value that is given or converted gets no such allowance.
 - A value just outside a limit is refused, even if it would round to a step inside.
 - Limits may be wider than the storage. A value that the storage can't hold is then refused.
 - The limit of a `float32` item is widened to the nearest float, so that 0.1f is within a limit of 0.1.

@@ -130,6 +130,22 @@ pub inline fn Encoding.decode(self, word: u32) -> F64 {
   @scale.to_physical(@storage.number_in(word))
 }
 
+// The share of a step that we put down to the rounding errors of resampling.
+const slack = 1e-6
+
+// Those errors would decide a tie, or push a value that is on a limit outside it. So this moves a
+// resampled value onto a tie or a limit that it's within the slack of.
+pub inline fn Encoding.settled(self, value: F64) -> F64 {
+  number = @scale.to_number(value)
+  step = if @storage is :float32 { number * F64(F32.epsilon()) } else { 1.0 }
+  margin = (slack * step * (@scale.multiplier / @scale.divisor)).abs()
+  if not (value.is_finite() and @min - margin <= value <= @max + margin) { return value }
+
+  middle = number.floor() + 0.5
+  is_tie = @storage is not :float32 and (number - middle).abs() <= slack
+  min(max(if is_tie { @scale.to_physical(middle) } else { value }, @min), @max)
+}
+
 // Returns the stored number that is nearest to a physical value, whether or not it fits.
 inline fn Encoding.nearest(self, value: F64) -> F64 {
   if @storage is :float32 { F64(F32(@scale.to_number(value))) } else { @scale.nearest_whole(value) }

@@ -3,7 +3,7 @@
 import ./item { Id, Item }
 import ./layout { Layout }
 import ./problem { Problem }
-import ./resample { Grid, resample }
+import ./resample { Grid }
 
 pub type Image { pub readonly layout: Frozen<Layout>, pub readonly bytes: List<u8> }
   claim every item in @layout.items { item.end <= @bytes.size }
@@ -59,7 +59,7 @@ internal fn Image.resampled(self, item: Item, grid: Grid) -> List<u8> fails Prob
 
   current = @grid(item)
   if grid == current { return copy @bytes_of(item) }
-  item.encode(resample(item.values(@bytes_of(item)), current, grid))
+  item.encode_resampled(item.values(@bytes_of(item)), current, grid)
 }
 
 // Changes one value. Nothing depends on a constant or a table, so that's done in place.

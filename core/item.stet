@@ -4,7 +4,7 @@
 import ./description { Definition }
 import ./encoding { Encoding }
 import ./problem { OutOfRange, Problem, Reason }
-import ./resample { Grid }
+import ./resample { Grid, resample }
 import ./words { Packing }
 
 pub const address_space = 1 << 32
@@ -219,6 +219,15 @@ pub fn Item.encode(self, values: [F64]) -> List<u8> fails Problem {
   }
 
   bytes
+}
+
+// Returns the bytes that would hold a table of these values, once it's read at other points.
+pub fn Item.encode_resampled(self, values: [F64], from: Grid, to: Grid) -> List<u8> fails Problem {
+  claim if succeeds { @is_within_limits(result) }
+
+  var resampled = resample(values, from, to)
+  for edit value in resampled { value = @encoding.settled(value) }
+  @encode(resampled)
 }
 
 // Returns the bytes that would hold exactly the words that another item has.

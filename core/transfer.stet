@@ -4,7 +4,7 @@ import ./image { Image, Patch }
 import ./item { Id, Item, same_words_increase_alike }
 import ./problem { Problem }
 import ./report { Entry, Obstacle, Outcome, Report }
-import ./resample { Grid, resample, transpose }
+import ./resample { Grid, transpose }
 
 // The bytes that an item of the new firmware gets, and where they came from.
 type Carried { bytes: List<u8>, outcome: Outcome }
@@ -157,7 +157,11 @@ fn convert_table(source: Image, tuned: Item, target: Image, item: Item, grid: Gr
   }
 
   if grid != tuned_grid {
-    Carried { bytes: encoded(item, resample(values, tuned_grid, grid)), outcome: :resampled }
+    bytes = item.encode_resampled(values, tuned_grid, grid) catch problem {
+      fail Obstacle.refused(problem)
+    }
+
+    Carried { bytes, outcome: :resampled }
   } else if item.is_defined_like(tuned) {
     copied(source, tuned, item)
   } else {
@@ -186,15 +190,11 @@ fn copied(source: Image, tuned: Item, item: Item) -> Carried {
 }
 
 fn converted(item: Item, values: [F64]) -> Carried fails Obstacle {
-  bytes = encoded(item, values)
+  bytes = item.encode(values) catch problem { fail Obstacle.refused(problem) }
   var rounding = 0.0
   for index, stored in item.values(bytes) {
     rounding = max(rounding, (stored - values[index]).abs())
   }
 
   Carried { bytes, outcome: :converted(rounding) }
-}
-
-fn encoded(item: Item, values: [F64]) -> List<u8> fails Obstacle {
-  item.encode(values) catch problem { fail Obstacle.refused(problem) }
 }

@@ -98,3 +98,12 @@ test "giving an axis the points that it has leaves its tables alone" {
   tune.set_values("speed", [0.0, 40.0, 120.0])
   expect tune.working.bytes == tune.reference.bytes
 }
+
+test "a resampled value that is halfway between two steps goes to the even one" {
+  for tenths in 0..100 {
+    var tune = steering.tune()
+    tune.set_values("damping", [F64(tenths) / 10.0, F64(tenths + 1) / 10.0, 0.0])
+    tune.set("speed", 20.0, at: [1])
+    expect tune.working.get("damping", [1]) == F64(tenths + tenths % 2) / 10.0
+  }
+}

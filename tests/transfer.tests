@@ -130,6 +130,20 @@ test "if an axis can't follow, the tuned tables are read at the new firmware's p
   expect tune.working.values("assist") == [0.0, 81.0, -40.0, 41.0]
 }
 
+test "a table follows if it is resampled to exactly its new limit" {
+  // Halfway from 0.1 to 0.5 works out as 0.30000000000000004.
+  var source = steering.tune()
+  source.set("speed", 80.0, at: [1])
+  source.set_values("damping", [0.1, 0.5, 0.5])
+
+  var items = copy steering.definitions()[..4]
+  items[1].shape = :axis(2)
+  items[3] = Definition { ..items[3], storage: each(:uint8, :float32), factor: 0.05, max: 0.3 }
+  var tune = steering.open(items, steering.firmware())
+  _ = tune.transfer_from(source.working)
+  expect tune.working.values("damping") == [0.1, 0.3]
+}
+
 test "an axis stays behind if its new scale would round two points together" {
   (tune, lines) = transferred(steering.redefined("speed", item => item.factor = 100.0))
   expect lines[0]
