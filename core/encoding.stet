@@ -42,6 +42,24 @@ inline fn Storage.word_for(self, number: F64) -> u32? {
   }
 }
 
+inline fn Storage.nearest(self, number: F64) -> F64 {
+  if self is :float32 { F64(F32(number)) } else { number.round_half_even() }
+}
+
+// Returns the distance between the two stored numbers that are on either side of this one.
+inline fn Storage.step_at(self, number: F64) -> F64 {
+  if self is not :float32 { return 1.0 }
+  power_of_two = F64.from_bits(number.bits() & 0x7ff0_0000_0000_0000)
+  max(power_of_two, F64(F32.smallest_normal())) * F64(F32.epsilon())
+}
+
+// Returns the number that is halfway between those two.
+inline fn Storage.tie_at(self, number: F64) -> F64 {
+  if self is not :float32 { return number.floor() + 0.5 }
+  step = @step_at(number)
+  ((number / step).floor() + 0.5) * step
+}
+
 // A physical value is (number * multiplier + addend) / divisor. With a divisor, a factor of 0.1 can
 // be exact, so a stored 3 reads as 0.3. Otherwise it would read as 0.30000000000000004, and be
 // outside a limit of 0.3.
@@ -75,20 +93,6 @@ inline fn Scale.to_physical(self, number: F64) -> F64 {
 }
 
 inline fn Scale.to_number(self, value: F64) -> F64 { (value * @divisor - @addend) / @multiplier }
-
-// Returns the whole number whose value is nearest, or the even one at a tie.
-inline fn Scale.nearest_whole(self, value: F64) -> F64 {
-  number = @to_number(value)
-  nearest = number.round_half_even()
-  if (number - nearest).abs() < 0.49 { return nearest }
-
-  // The number is too rough to show a tie, since 1.015 * 100 is 101.49999999999999. But 101.5 reads
-  // as exactly 1.015, so the physical values are compared.
-  middle = number.floor() + 0.5
-  halfway = @to_physical(middle)
-  if value == halfway { return middle.round_half_even() }
-  if (value > halfway) == (@multiplier > 0.0) { middle + 0.5 } else { middle - 0.5 }
-}
 
 // One item's storage, scale and limits.
 pub type Encoding { storage: Storage, scale: Scale, min: F64, max: F64 }
@@ -137,18 +141,33 @@ const slack = 1e-6
 // resampled value onto a tie or a limit that it's within the slack of.
 pub inline fn Encoding.settled(self, value: F64) -> F64 {
   number = @scale.to_number(value)
-  step = if @storage is :float32 { number * F64(F32.epsilon()) } else { 1.0 }
-  margin = (slack * step * (@scale.multiplier / @scale.divisor)).abs()
-  if not (value.is_finite() and @min - margin <= value <= @max + margin) { return value }
+  near = slack * @storage.step_at(number)
+  tie = @storage.tie_at(number)
+  is_tie = (number - tie).abs() <= near
+  if @allows(value) and not is_tie { return value }
 
-  middle = number.floor() + 0.5
-  is_tie = @storage is not :float32 and (number - middle).abs() <= slack
-  min(max(if is_tie { @scale.to_physical(middle) } else { value }, @min), @max)
+  margin = near * (@scale.multiplier / @scale.divisor).abs()
+  if not (value.is_finite() and @min - margin <= value <= @max + margin) { return value }
+  min(max(if is_tie { @scale.to_physical(tie) } else { value }, @min), @max)
 }
 
-// Returns the stored number that is nearest to a physical value, whether or not it fits.
+// Returns the stored number that is nearest to a physical value, or the even one at a tie.
 inline fn Encoding.nearest(self, value: F64) -> F64 {
-  if @storage is :float32 { F64(F32(@scale.to_number(value))) } else { @scale.nearest_whole(value) }
+  number = @scale.to_number(value)
+  nearest = @storage.nearest(number)
+  is_clear = (number - nearest).abs() < 0.49 * @storage.step_at(number)
+  if is_clear { nearest } else { @break_tie(value, number) }
+}
+
+// The number is too rough to show a tie, since 1.015 * 100 is 101.49999999999999. But 101.5 reads
+// as exactly 1.015, so the physical values are compared.
+fn Encoding.break_tie(self, value: F64, number: F64) -> F64 {
+  step = @storage.step_at(number)
+  tie = @storage.tie_at(number)
+  halfway = @scale.to_physical(tie)
+  if value == halfway { return @storage.nearest(tie) }
+  is_above = (value > halfway) == (@scale.multiplier > 0.0)
+  @storage.nearest(if is_above { tie + step / 2.0 } else { tie - step / 2.0 })
 }
 
 // Returns the nearest word whose value is within the limits. Returns none if the value itself is

@@ -120,3 +120,15 @@ test "a float with an offset accepts its limits, and stores them closely" {
     }
   }
 }
+
+test "a tie between two floats goes to the even one too" {
+  (factor, start) = (each(1, 10, 30, -7), each(1 << 24, 30_000_000))
+  wide = encoding(:float32, F64.from_decimal(factor, -2), 0.0, -1e12, 1e12)
+  for odd in start + 1..start + 2_000 by 2 {
+    tie = F64.from_decimal(odd * factor, -2)
+    expect wide.encode(tie) == F32(odd).bits()
+    expect wide.encode(wide.settled(tie * (1.0 + 1e-15))) == F32(odd).bits()
+    expect wide.encode(tie.nextafter(0.0)) == F32(odd - 1).bits()
+    expect wide.encode(tie.nextafter(2.0 * tie)) == F32(odd + 1).bits()
+  }
+}
