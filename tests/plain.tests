@@ -3,6 +3,7 @@
 
 import calibration { Address, ByteOrder, Definition, Description, MapAxes, Order, Shape, Storage }
 import random { Rng }
+import ./steps { reading }
 
 pub data Firmware { description: Description, bytes: List<u8> }
 
@@ -63,6 +64,10 @@ pub fn Firmware.bits(self, item: Definition, at: [Int]) -> Int {
   bits
 }
 
+pub fn Firmware.put(edit self, item: Definition, at: [Int], bits: u32) {
+  for index, offset in @offsets(item, at).reversed() { @bytes[offset] = bits.le_bytes()[index] }
+}
+
 pub fn Firmware.value(self, item: Definition, at: [Int]) -> F64 {
   bits = @bits(item, at)
   span = 1 << (8 * width(item))
@@ -72,11 +77,20 @@ pub fn Firmware.value(self, item: Definition, at: [Int]) -> F64 {
     :float32 => F64(F32.from_bits(u32(bits)))
   }
 
-  number * item.factor + item.offset
+  reading(item, number)
 }
 
 pub fn Firmware.values(self, item: Definition) -> List<F64> {
   @positions(item).map(at => @value(item, at))
+}
+
+pub fn Firmware.words(self, item: Definition) -> List<Int> {
+  @positions(item).map(at => @bits(item, at))
+}
+
+// Returns the points of each of a table's axes.
+pub fn Firmware.points(self, item: Definition) -> List<List<F64>> {
+  @axes(item).map(axis => @values(axis))
 }
 
 // Returns the physical inputs that a table's cell is for.
@@ -85,16 +99,22 @@ pub fn Firmware.inputs(self, item: Definition, at: [Int]) -> List<F64> {
   List.filled_by(axes.size, index => @value(axes[index], [at[index]]))
 }
 
-// Returns what the controller would look up: a sum of all the cells, each with its weight.
+// Returns what the controller would look up: a sum of the cells, each with its weight.
 pub fn Firmware.look_up(self, item: Definition, inputs: [F64]) -> F64 {
-  var sum = 0.0
+  @weighted_cells(item, inputs).sum(cell => cell.0 * cell.1)
+}
+
+// Returns the weight and the value of each cell that counts toward a look-up.
+pub fn Firmware.weighted_cells(self, item: Definition, inputs: [F64]) -> List<(F64, F64)> {
+  axes = @points(item)
+  var cells = List<(F64, F64)>()
   for at in @positions(item) {
     var share = 1.0
-    for index, axis in @axes(item) { share *= weight(@values(axis), at[index], inputs[index]) }
-    sum += share * @value(item, at)
+    for index, points in axes { share *= weight(points, at[index], inputs[index]) }
+    if share > 0.0 { cells.push((share, @value(item, at))) }
   }
 
-  sum
+  cells
 }
 
 // A point counts fully at its own input, and fades to nothing at its neighbors'.
@@ -108,9 +128,9 @@ pub fn half_step(item: Definition) -> F64 {
   if item.storage is :float32 { 1e-4 } else { item.factor.abs() / 2.0 + 1e-9 }
 }
 
-fn pick<T: Copy + Owned>(edit rng: Rng, choices: [T]) -> T { choices[rng.below(choices.size)] }
+pub fn pick<T: Copy + Owned>(edit rng: Rng, choices: [T]) -> T { choices[rng.below(choices.size)] }
 
-fn random_shape(edit rng: Rng, name: Str) -> Shape {
+pub fn random_shape(edit rng: Rng, name: Str) -> Shape {
   (first, second) = (pick(edit rng, ["x", "y"]), pick(edit rng, ["x", "y"]))
   match name {
     "x" | "y" => :axis(u32(1 + rng.below(4)))
@@ -149,6 +169,13 @@ pub fn random_firmware(edit rng: Rng, earlier: [Definition]) -> Firmware {
     items.push(kept else random_item(edit rng, name))
   }
 
+  var firmware = scattered(edit rng, items)
+  for item in copy firmware.description.items { firmware.fill(edit rng, item) }
+  firmware
+}
+
+// Gives the items random places and orders, with gaps between them. All their words are 0.
+pub fn scattered(edit rng: Rng, take items: List<Definition>) -> Firmware {
   rng.shuffle(edit items)
   byte_order = pick(edit rng, ByteOrder.all)
   description = Description { base_address: 0x4000, byte_order, items }
@@ -159,7 +186,6 @@ pub fn random_firmware(edit rng: Rng, earlier: [Definition]) -> Firmware {
     firmware.bytes.grow_by(rng.below(3), 0xee)
     placed.address = Address(u32(0x4000 + firmware.bytes.size))
     firmware.bytes.grow_by(firmware.positions(placed).size * width(placed), 0)
-    firmware.fill(edit rng, placed)
     firmware.description.items[index] = placed
   }
 
@@ -174,7 +200,6 @@ fn Firmware.fill(edit self, edit rng: Rng, item: Definition) {
       rng.below(21)
     }
 
-    bits = if item.storage is :float32 { F32(number).bits() } else { u32(number) }
-    for index, offset in @offsets(item, at).reversed() { @bytes[offset] = bits.le_bytes()[index] }
+    @put(item, at, if item.storage is :float32 { F32(number).bits() } else { u32(number) })
   }
 }
