@@ -185,12 +185,50 @@ fn expect_others_kept(before: Firmware, after: Firmware, item: Definition) {
   }
 }
 
-test "an edit is accepted if the rules allow it, and stores just what they say" (seed: u64) {
+fn revert_at_random(edit rng: Rng, edit tune: Tune, before: Firmware, reference: Firmware) {
+  item = pick(edit rng, before.description.items)
+  tune.revert(item.name) catch problem {
+    expect tune.working.bytes == before.bytes
+    if item.shape is :axis(_) {
+      var planned = copy before
+      for at in before.positions(item) { planned.put(item, at, u32(reference.bits(item, at))) }
+      expect blames_table(problem, before, planned)
+    } else {
+      expect problem.item == item.name and blames_table(problem, reference, before)
+    }
+
+    return
+  }
+
+  after = expect_readable(tune, before)
+  expect_kept(reference, after, item)
+  expect_others_kept(before, after, item)
+}
+
+test "edits and reverts are accepted if the rules allow, and do just what they say" (seed: u64) {
   var rng = random.new(seed)
-  factory = any_firmware(edit rng, rng.below(4) > 0, [])
-  var tune = open(factory)
-  for _ in 0..12 {
-    edit_at_random(edit rng, edit tune, Firmware { ..factory, bytes: tune.working.bytes })
-    expect tune.reference.bytes == factory.bytes
+  var reference = any_firmware(edit rng, rng.below(4) > 0, [])
+  var tune = open(reference)
+  in_order = reference.description.items
+  for _ in 0..24 {
+    before = Firmware { ..reference, bytes: tune.working.bytes }
+    expect tune.changed()
+      == in_order.filter(item => before.words(item) != reference.words(item)).map(item => item.name)
+
+    match rng.below(16) {
+      0 => {
+        tune.revert_all()
+        expect tune.working.bytes == reference.bytes
+      }
+      1 => {
+        tune.keep_as_reference()
+        reference = before
+        expect tune.working.bytes == before.bytes
+      }
+      2..=6 => revert_at_random(edit rng, edit tune, before, reference)
+      else => edit_at_random(edit rng, edit tune, before)
+    }
+
+    expect tune.reference.bytes == reference.bytes
   }
 }

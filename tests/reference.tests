@@ -18,6 +18,13 @@ test "reverting one item leaves the others as they are" {
   expect tune.revert("boost") fails Problem { item: "boost", reason: :unknown_item }
 }
 
+test "a constant is reverted to its exact bytes" {
+  var tune = steering.tune()
+  tune.set("max_torque", 1.0)
+  tune.revert("max_torque")
+  expect tune.working.bytes == steering.firmware()
+}
+
 test "a table whose axis has moved is reverted onto the new points" {
   var tune = steering.tune()
   tune.set("speed", 80.0, at: [1])
