@@ -1,4 +1,4 @@
-import calibration { Definition, Description, Layout, MapAxes, Problem, Tune }
+import calibration { Definition, Description, Entry, Layout, MapAxes, Problem, Tune }
 import ./steering
 
 // The speeds are 0, 81 and 120.
@@ -169,4 +169,40 @@ test "if a new table can't follow a tuned axis, nothing is transferred until it 
   expect tune.working.bytes == tune.reference.bytes
   tune.set("friction", 1.0, at: [0])
   expect tune.transfer_from(tuned().working).left_behind().map(entry => entry.item) == ["damping"]
+}
+
+test "a changed unit and changed axes are among what was left behind" {
+  items = steering.redefined("torque", item => item.unit = "lb ft")
+  var tune = steering.open(items, steering.firmware())
+  expect tune.transfer_from(tuned().working).left_behind() == [
+    Entry { item: "torque", outcome: :left_behind(:different_unit) },
+    Entry { item: "assist", outcome: :left_behind(:different_axes) },
+  ]
+}
+
+test "a constant and an axis follow into other storage" {
+  var items = steering.definitions()
+  (items[0].storage, items[1].storage) = (:int16, :int8)
+  (tune, lines) = transferred(items)
+  expect lines == ["max_torque was converted exactly", "speed was converted exactly"]
+  expect tune.working.bytes == tuned().working.bytes
+}
+
+test "the report gives a table's largest rounding, which needn't be its last" {
+  (_, lines) = transferred(steering.redefined("damping", item => item.factor = 0.5))
+  expect lines == ["damping was converted, and rounded by up to 0.1"]
+}
+
+test "a map counts as resampled if only its columns have moved" {
+  (_, lines) = transferred(steering.redefined("torque", item => item.factor = 1.5))
+  expect lines
+    == ["torque was converted, and rounded by up to 0.5", "assist was resampled onto new points"]
+}
+
+test "a value outside its limits is copied, even if its table's axis is redefined" {
+  source = steering.open(steering.definitions(), steering.patched(8, 255))
+  var tune =
+    steering.open(steering.redefined("speed", item => item.max = 250.0), steering.firmware())
+  expect tune.transfer_from(source.working).left_behind() == []
+  expect tune.working.bytes == source.working.bytes
 }
