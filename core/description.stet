@@ -2,7 +2,7 @@
 // been checked yet. That happens when a Layout is made from it.
 
 import json { Json }
-import ./encoding { Storage }
+import ./encoding { Encoding, Storage }
 import ./words { ByteOrder }
 
 pub data Description {
@@ -26,6 +26,16 @@ pub data Definition {
   min: F64,
   max: F64,
   unit: Text = "",
+}
+
+// Returns none if the scale is no use. Definitions that are equal get the very same encoding.
+internal fn Definition.encoding(self) -> Encoding? {
+  Encoding(@storage, one_zero(@factor), one_zero(@offset), one_zero(@min), one_zero(@max))
+}
+
+// A tool may write a limit of 0 as -0, and that doesn't make it another definition.
+fn one_zero(number: F64) -> F64 {
+  if number == 0.0 { 0.0 } else { number }
 }
 
 // An axis has a number of points. A curve and a map are tables, which name their axes, and have a

@@ -142,12 +142,12 @@ fn find_axis(
 }
 
 fn encoding_of(definition: Definition) -> Encoding fails InvalidDescription {
-  Definition { storage, factor, offset, min, max, .. } = definition
+  Definition { min, max, .. } = definition
   if not (min.is_finite() and max.is_finite() and min <= max) {
     fail flawed(definition, :unusable_limits)
   }
 
-  Encoding(storage, factor, offset, min, max) else fail flawed(definition, :unusable_scale)
+  definition.encoding() else fail flawed(definition, :unusable_scale)
 }
 
 fn flawed(definition: Definition, take flaw: Flaw) -> InvalidDescription {

@@ -206,3 +206,11 @@ test "a value outside its limits is copied, even if its table's axis is redefine
   expect tune.transfer_from(source.working).left_behind() == []
   expect tune.working.bytes == source.working.bytes
 }
+
+test "a limit of -0 is the same as a limit of 0" {
+  source = steering.open(steering.definitions(), steering.patched(8, 255))
+  var tune =
+    steering.open(steering.redefined("damping", item => item.min = -0.0), steering.firmware())
+  expect tune.transfer_from(source.working).entries.all(entry => entry.outcome is :copied)
+  expect tune.working.bytes == source.working.bytes
+}
