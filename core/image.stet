@@ -56,10 +56,23 @@ internal fn Image.grid(self, item: Item) -> Grid {
 // Returns the bytes that an item would have if its axes had these points.
 internal fn Image.resampled(self, item: Item, grid: Grid) -> List<u8> fails Problem {
   claim if succeeds { result == @bytes_of(item) or item.is_within_limits(result) }
+  claim if succeeds { @gives(item, grid, result) }
+  claim if grid == @grid(item) { succeeds }
 
   current = @grid(item)
   if grid == current { return copy @bytes_of(item) }
   item.encode_resampled(item.values(@bytes_of(item)), current, grid)
+}
+
+// Whether these bytes have an item's values from this image, at the given points. They are its
+// exact bytes if it has those points already.
+internal spec fn Image.gives(self, item: Item, grid: Grid, bytes: [u8]) -> Bool {
+  if grid == @grid(item) {
+    bytes == @bytes_of(item)
+  } else {
+    item.encode_resampled(item.values(@bytes_of(item)), @grid(item), grid) returns expected
+      and bytes == expected
+  }
 }
 
 // Changes one value. Nothing depends on a constant or a table, so that's done in place.

@@ -15,6 +15,10 @@ pub type Tune { pub readonly working: Image, pub readonly reference: Image }
 // Both images start as `bytes`, whose first byte is at the description's base address. It fails if
 // an item goes past their end, or if an axis in them isn't strictly increasing.
 pub fn Tune.new(take layout: Layout, take bytes: List<u8>) -> Tune fails Problem {
+  claim if succeeds {
+    result.working.bytes == bytes and result.reference.bytes == bytes
+  }
+
   opened = image.open(layout, bytes)
   Tune { working: opened, reference: opened }
 }
@@ -49,6 +53,10 @@ pub fn Tune.set_values(edit self, name: Str, values: [F64]) fails Problem {
 
 // Returns the names of the items whose bytes differ from the reference, in order of address.
 pub fn Tune.changed(self) -> List<Text> {
+  claim every item in @working.layout.items {
+    result.has(item.name()) == (@working.bytes_of(item) != @reference.bytes_of(item))
+  }
+
   var names = List<Text>()
   for item in @working.layout.items {
     if @working.bytes_of(item) != @reference.bytes_of(item) { names.push(item.name()) }
@@ -66,6 +74,16 @@ pub fn Tune.revert(edit self, name: Str) fails Problem {
     @working.layout.find(name) is some(id) and @working.is_edit_of(old @working, id)
   }
 
+  claim if @working.layout.find(name) is some(id) {
+    item = @working.item(id)
+    if item.is_table() {
+      fails or @reference.gives(item, (old @working).grid(item), @working.bytes_of(item))
+    } else {
+      (fails and item.is_axis())
+        or (succeeds and @working.bytes_of(item) == @reference.bytes_of(item))
+    }
+  }
+
   id = @working.id_of(name)
   item = @working.item(id)
   bytes = @reference.resampled(item, @working.grid(item))
@@ -73,10 +91,18 @@ pub fn Tune.revert(edit self, name: Str) fails Problem {
 }
 
 // Makes the working image a copy of the reference.
-pub fn Tune.revert_all(edit self) { @working = @reference }
+pub fn Tune.revert_all(edit self) {
+  claim identical(@working, old @reference)
+
+  @working = @reference
+}
 
 // Makes the reference a copy of the working image.
-pub fn Tune.keep_as_reference(edit self) { @reference = @working }
+pub fn Tune.keep_as_reference(edit self) {
+  claim identical(@reference, old @working) and identical(@working, old @working)
+
+  @reference = @working
+}
 
 // Carries the values in another firmware's image into the working image, and reports what became of
 // each item. It fails, and changes nothing, only if one of this firmware's own tables has to follow
