@@ -100,6 +100,8 @@ internal fn Image.replace(edit self, id: Id, bytes: [u8]) fails Problem {
     @is_edit_of(old self, id) and @bytes_of(@item(id)) == bytes
   }
 
+  claim succeeds == (old self).can_take(id, bytes)
+
   if @item(id).is_axis() { @move_axis(id, bytes) } else { @put(id, bytes) }
 }
 
@@ -111,6 +113,8 @@ fn Image.move_axis(edit self, axis: Id, bytes: [u8]) fails Problem {
   } else {
     @is_edit_of(old self, axis) and @bytes_of(@item(axis)) == bytes
   }
+
+  claim succeeds == (old self).can_take(axis, bytes)
 
   @item(axis).check_increasing(bytes)
   var patches = List<Patch>()
@@ -194,6 +198,15 @@ internal spec fn Image.has_set(self, before: Image, id: Id, at: [Int], value: F6
 // Whether a table's new bytes are this image's table, resampled for an axis's new bytes.
 internal spec fn Image.follows(self, item: Item, bytes: [u8], axis: Id, axis_bytes: [u8]) -> Bool {
   @resampled(item, @grid_with(item, axis, axis_bytes)) returns expected and bytes == expected
+}
+
+// Whether an item may be given these bytes. An axis has to increase, and each of its tables has to
+// be able to follow.
+internal spec fn Image.can_take(self, id: Id, bytes: [u8]) -> Bool {
+  not @item(id).is_axis()
+    or (@item(id).is_increasing(bytes) and every item in @layout.items {
+      if item.uses_axis(id) { @resampled(item, @grid_with(item, id, bytes)) succeeds }
+    })
 }
 
 // Whether an item can be given these bytes without spoiling an axis.

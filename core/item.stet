@@ -74,6 +74,10 @@ pub fn Item.shape(self) -> List<Int> {
 // Returns the row and column of a position, which needs an index for each number in the shape.
 pub fn Item.cell_at(self, position: [Int]) -> (Int, Int) fails Problem {
   claim if succeeds { 0 <= result.0 < @rows and 0 <= result.1 < @columns }
+  claim if succeeds { position == [result.0, result.1].last_items(@shape().size) }
+  claim succeeds
+    == (position.size == @shape().size
+      and every index, size in @shape() { 0 <= position[index] < size })
 
   (row, column) = match (@definition.shape, position) {
     (:constant, []) => (0, 0)
@@ -195,8 +199,18 @@ spec fn Item.has_word_of(
   @word(bytes, row, column) == other.word(other_bytes, row, column)
 }
 
+// Whether there's a value for each cell, and a word for each value.
+pub spec fn Item.can_hold(self, values: [F64]) -> Bool {
+  values.size == @rows * @columns and every row in 0..@rows {
+    every column in 0..@columns {
+      @encoding.encode(values[row * @columns + column]) is not none
+    }
+  }
+}
+
 // Returns the bytes that would hold these values.
 pub fn Item.encode(self, values: [F64]) -> List<u8> fails Problem {
+  claim succeeds == @can_hold(values)
   claim if succeeds { @holds(result, values) and @is_within_limits(result) }
 
   if values.size != @rows * @columns { fail @problem(:wrong_count(@rows * @columns)) }

@@ -34,6 +34,11 @@ pub fn Tune.set(edit self, name: Str, value: F64, at: [Int] = []) fails Problem 
       and @working.has_set(old @working, id, at, value)
   }
 
+  claim if @working.layout.find(name) is some(id) and not @working.item(id).is_axis() {
+    item = @working.item(id)
+    succeeds == (item.cell_at(at) succeeds and item.encoding.encode(value) is not none)
+  }
+
   @working.set(@working.id_of(name), at, value)
 }
 
@@ -45,6 +50,11 @@ pub fn Tune.set_values(edit self, name: Str, values: [F64]) fails Problem {
     @working.layout.find(name) is some(id)
       and @working.is_edit_of(old @working, id)
       and @working.item(id).holds(@working.bytes_of(@working.item(id)), values)
+  }
+
+  claim if @working.layout.find(name) is some(id) and @working.item(id).can_hold(values) {
+    @working.item(id).encode(values) returns bytes
+      and succeeds == (old @working).can_take(id, bytes)
   }
 
   id = @working.id_of(name)
