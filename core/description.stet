@@ -30,6 +30,10 @@ pub data Definition {
 
 // Returns none if the scale is no use. Definitions that are equal get the very same encoding.
 internal fn Definition.encoding(self) -> Encoding? {
+  claim if result is some(encoding) and @storage is not :float32 {
+    every value: F64 { encoding.allows(value) == (@min <= value <= @max) }
+  }
+
   Encoding(@storage, one_zero(@factor), one_zero(@offset), one_zero(@min), one_zero(@max))
 }
 

@@ -14,6 +14,25 @@ pub type Layout { internal readonly items: List<Item>, ids: Map<Text, Id> }
   // A name finds its own item, and a table is linked to the axes that it names.
   claim every id, item in @items { @ids.get(item.name()) == id and is_linked(item, @ids) }
   claim every name, id in @ids { id < @items.size and @items[id].name() == name }
+  // An item has the size, the scale and the limits that its definition gives.
+  claim every item in @items { is_as_defined(item, @items.map(each => each.definition)) }
+
+spec fn is_as_defined(item: Item, definitions: [Definition]) -> Bool {
+  identical(item.definition.encoding(), some(item.encoding)) and match item.definition.shape {
+    :constant => item.rows == 1 and item.columns == 1
+    :axis(points) => item.rows == 1 and item.columns == points
+    :curve(_) => item.rows == 1 and has_points(definitions, item.column_axis, item.columns)
+    :map(_) => has_points(definitions, item.row_axis, item.rows)
+      and has_points(definitions, item.column_axis, item.columns)
+  }
+}
+
+spec fn has_points(definitions: [Definition], axis: Id?, count: Int) -> Bool {
+  axis is some(id)
+    and id < definitions.size
+    and definitions[id].shape is :axis(points)
+    and points == count
+}
 
 spec fn is_linked(item: Item, ids: Map<Text, Id>) -> Bool {
   match item.definition.shape {
@@ -57,7 +76,9 @@ pub fn Layout.new(description: Description) -> Layout fails InvalidDescription {
   for id, definition in definitions {
     invariant items.size == id
     invariant every done, item in items {
-      item.name() == definitions[done].name and is_linked(item, ids)
+      identical(item.definition, definitions[done])
+        and is_linked(item, ids)
+        and is_as_defined(item, definitions)
     }
 
     item = place(definition, description, definitions, ids)
