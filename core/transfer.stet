@@ -5,6 +5,7 @@ import ./item { Id, Item, same_words_increase_alike }
 import ./problem { Problem }
 import ./report { Entry, Obstacle, Outcome, Report }
 import ./resample { Grid, transpose }
+import ./transfer_rules { has_same_axes, is_same_definition, keeps_if_unchanged }
 
 // The bytes that an item of the new firmware gets, and where they came from.
 type Carried { bytes: List<u8>, outcome: Outcome }
@@ -37,7 +38,7 @@ pub fn transfer(source: Image, edit target: Image) -> Report fails Problem {
       patch.id == done and target.accepts(done, patch.bytes)
     }
 
-    Carried { bytes, outcome } = carry(source, target, item)
+    Carried { bytes, outcome } = carry(source, target, id)
     patches.push(Patch { id, bytes })
     entries.push(Entry { item: item.name(), outcome })
   }
@@ -56,29 +57,22 @@ pub fn transfer(source: Image, edit target: Image) -> Report fails Problem {
   Report { entries }
 }
 
-// Whether these bytes have the source's exact words, if the item and its axes are unchanged.
-pub spec fn keeps_if_unchanged(source: Image, target: Image, item: Item, bytes: [u8]) -> Bool {
-  if source.layout.find(item.name()) is some(id)
-      and is_unchanged(source, source.item(id), target, item) {
-    item.has_words_of(bytes, source.item(id), source.bytes_of(source.item(id)))
-  }
-}
-
 pub spec fn is_listed_if_removed(entries: [Entry], target: Image, item: Item) -> Bool {
   target.layout.find(item.name()) is not none or any entry in entries {
     entry.item == item.name() and entry.outcome is :left_behind(:removed)
   }
 }
 
-fn carry(source: Image, target: Image, item: Item) -> Carried fails Problem {
-  proved require if item.is_axis() { item.is_increasing(target.bytes_of(item)) }
+fn carry(source: Image, target: Image, id: Id) -> Carried fails Problem {
+  proved require id < target.layout.items.size
+  spec item = target.item(id)
   claim if succeeds and item.is_axis() { item.is_increasing(result.bytes) }
   claim if succeeds { keeps_if_unchanged(source, target, item, result.bytes) }
 
-  if item.is_table() {
-    carry_table(source, target, item)
+  if target.item(id).is_table() {
+    carry_table(source, target, target.item(id))
   } else {
-    carry_alone(source, target, item)
+    carry_alone(source, target, target.item(id))
   }
 }
 

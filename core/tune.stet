@@ -4,7 +4,8 @@ import ./image { Image }
 import ./layout { Layout }
 import ./problem { Problem }
 import ./report { Report }
-import ./transfer { keeps_if_unchanged, transfer }
+import ./transfer { transfer }
+import ./transfer_rules { keeps_if_unchanged }
 
 // A tuning session. Edits go to the working image, and the reference image is there to compare it
 // with and to go back to.
