@@ -151,8 +151,9 @@ pub inline fn Encoding.settled(self, value: F64) -> F64 {
   min(max(if is_tie { @scale.to_physical(tie) } else { value }, @min), @max)
 }
 
-// Returns the stored number that is nearest to a physical value, or the even one at a tie.
-inline fn Encoding.nearest(self, value: F64) -> F64 {
+// Returns the stored number that is nearest to a physical value, or the even one at a tie. If it
+// were `inline`, `encode` would be too large for the prover to see that it returns.
+fn Encoding.nearest(self, value: F64) -> F64 {
   number = @scale.to_number(value)
   nearest = @storage.nearest(number)
   is_clear = (number - nearest).abs() < 0.49 * @storage.step_at(number)
@@ -173,6 +174,7 @@ fn Encoding.break_tie(self, value: F64, number: F64) -> F64 {
 // Returns the nearest word whose value is within the limits. Returns none if the value itself is
 // outside them, or is too large for the storage.
 pub inline fn Encoding.encode(self, value: F64) -> u32? {
+  claim never panics
   claim if result is some(word) { @allows(value) and @allows(@decode(word)) }
 
   if not @allows(value) { return none }

@@ -46,10 +46,27 @@ internal fn Image.id_of(self, name: Str) -> Id fails Problem {
 
 internal fn Image.item(self, id: Id) -> read Item { @layout.items[id] }
 
+// Whether an item is one of this image's own.
+internal spec fn Image.has(self, item: Item) -> Bool {
+  @has_axes_of(item)
+    and item.end <= @bytes.size
+    and @layout.find(item.name()) is some(id)
+    and id < @layout.items.size
+    and identical(@layout.items[id], item)
+}
+
+internal fn Image.has_axes_of(self, item: Item) -> Bool {
+  max(item.row_axis else -1, item.column_axis else -1) < @layout.items.size
+}
+
 internal fn Image.bytes_of(self, item: Item) -> [u8] { @bytes[item.start..item.end] }
 
 // Returns the points that an item's axes have in this image.
 internal fn Image.grid(self, item: Item) -> Grid {
+  require @has_axes_of(item)
+  claim never panics
+  claim terminates
+
   item.grid(axis => @item(axis).values(@bytes_of(@item(axis))))
 }
 
@@ -70,8 +87,7 @@ internal spec fn Image.gives(self, item: Item, grid: Grid, bytes: [u8]) -> Bool 
   if grid == @grid(item) {
     bytes == @bytes_of(item)
   } else {
-    item.encode_resampled(item.values(@bytes_of(item)), @grid(item), grid) returns expected
-      and bytes == expected
+    item.resamples_to(item.values(@bytes_of(item)), @grid(item), grid, bytes)
   }
 }
 

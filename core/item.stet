@@ -62,6 +62,10 @@ pub fn Item.grid(self, points_of: fn(Id) -> List<F64>) -> Grid {
   }
 }
 
+pub spec fn Item.is_sized_for(self, grid: Grid) -> Bool {
+  grid.columns.size == @columns and grid.rows.size == @rows
+}
+
 // Returns [] for a constant, [points] for an axis or a curve, and [rows, columns] for a map.
 pub fn Item.shape(self) -> List<Int> {
   match @definition.shape {
@@ -99,18 +103,50 @@ inline fn Item.slot(self, row: Int, column: Int) -> Int {
 }
 
 pub inline fn Item.word(self, bytes: [u8], row: Int, column: Int) -> u32 {
+  require bytes.size == @end - @start, 0 <= row < @rows, 0 <= column < @columns
+  claim never panics
+
   @packing.load(bytes, @slot(row, column))
 }
 
 pub inline fn Item.value(self, bytes: [u8], row: Int, column: Int) -> F64 {
+  require bytes.size == @end - @start, 0 <= row < @rows, 0 <= column < @columns
+  claim never panics
+
   @encoding.decode(@word(bytes, row, column))
 }
 
 pub fn Item.values(self, bytes: [u8]) -> List<F64> {
+  require bytes.size == @end - @start
+  claim never panics
+  claim terminates
+  claim result.size == @rows * @columns
+  claim every row in 0..@rows {
+    every column in 0..@columns {
+      identical(result[row * @columns + column], @value(bytes, row, column))
+    }
+  }
+
   var values = List<F64>()
   values.reserve(@rows * @columns)
   for row in 0..@rows {
-    for column in 0..@columns { values.push(@value(bytes, row, column)) }
+    invariant values.size == row * @columns
+    invariant every r in 0..row {
+      every c in 0..@columns { identical(values[r * @columns + c], @value(bytes, r, c)) }
+    }
+
+    for column in 0..@columns {
+      invariant values.size == row * @columns + column
+      invariant every r in 0..row {
+        every c in 0..@columns { identical(values[r * @columns + c], @value(bytes, r, c)) }
+      }
+
+      invariant every c in 0..column {
+        identical(values[row * @columns + c], @value(bytes, row, c))
+      }
+
+      values.push(@value(bytes, row, column))
+    }
   }
 
   values
@@ -169,7 +205,7 @@ pub spec fn Item.is_set(
 pub spec fn Item.holds(self, bytes: [u8], values: [F64]) -> Bool {
   bytes.size == @end - @start and values.size == @rows * @columns and every row in 0..@rows {
     every column in 0..@columns {
-      @holds_at(bytes, row, column, values[row * @columns + column])
+      values.get(row * @columns + column) is some(value) and @holds_at(bytes, row, column, value)
     }
   }
 }
@@ -182,9 +218,13 @@ pub spec fn Item.is_within_limits(self, bytes: [u8]) -> Bool {
 
 // Whether each cell holds exactly the word that it does in another item.
 pub spec fn Item.has_words_of(self, bytes: [u8], other: Item, other_bytes: [u8]) -> Bool {
-  bytes.size == @end - @start and every row in 0..@rows {
-    every column in 0..@columns { @has_word_of(bytes, other, other_bytes, row, column) }
-  }
+  @rows == other.rows
+    and @columns == other.columns
+    and bytes.size == @end - @start
+    and other_bytes.size == other.end - other.start
+    and every row in 0..@rows {
+      every column in 0..@columns { @has_word_of(bytes, other, other_bytes, row, column) }
+    }
 }
 
 spec fn Item.has_word_of(
@@ -196,6 +236,10 @@ spec fn Item.has_word_of(
   column: Int,
 ) -> Bool {
   opaque
+
+  require bytes.size == @end - @start, 0 <= row < @rows, 0 <= column < @columns
+  require other_bytes.size == other.end - other.start, row < other.rows, column < other.columns
+
   @word(bytes, row, column) == other.word(other_bytes, row, column)
 }
 
@@ -203,7 +247,7 @@ spec fn Item.has_word_of(
 pub spec fn Item.can_hold(self, values: [F64]) -> Bool {
   values.size == @rows * @columns and every row in 0..@rows {
     every column in 0..@columns {
-      @encoding.encode(values[row * @columns + column]) is not none
+      values.get(row * @columns + column) is some(value) and @encoding.encode(value) is not none
     }
   }
 }
@@ -242,6 +286,22 @@ pub fn Item.encode_resampled(self, values: [F64], from: Grid, to: Grid) -> List<
   var resampled = resample(values, from, to)
   for edit value in resampled { value = @encoding.settled(value) }
   @encode(resampled)
+}
+
+// Whether resampling gives these bytes, or for none, is refused.
+pub spec fn Item.resamples_to(self, values: [F64], from: Grid, to: Grid, bytes: [u8]?) -> Bool {
+  values.size <= Size.max_items()
+    and if @try_encode_resampled(values, from, to) returns answer {
+      match (answer, bytes) {
+        (some(found), some(expected)) => found == expected
+        else => answer is none and bytes is none
+      }
+    }
+}
+
+// A claim can leave out the calls that panic only if a refusal isn't a failure.
+fn Item.try_encode_resampled(self, values: [F64], from: Grid, to: Grid) -> List<u8>? {
+  @encode_resampled(values, from, to) catch _ { none }
 }
 
 // Returns the bytes that would hold exactly the words that another item has.
@@ -305,6 +365,23 @@ pub proof fn same_words_increase_alike(item: Item, bytes: [u8], other: Item, oth
     identical(item.value(bytes, 0, point - 1), other.value(other_bytes, 0, point - 1))
   } by {
     same_value(item, bytes, other, other_bytes, 0, point - 1)
+  }
+}
+
+pub proof fn same_words_read_alike(item: Item, bytes: [u8], other: Item, other_bytes: [u8]) {
+  require item.is_defined_like(other), item.rows == 1, other.is_increasing(other_bytes)
+  require item.has_words_of(bytes, other, other_bytes)
+  claim item.values(bytes) == other.values(other_bytes)
+
+  prove every point in 0..item.columns {
+    item.values(bytes)[point] == other.values(other_bytes)[point]
+  } by {
+    same_value(item, bytes, other, other_bytes, 0, point)
+    prove identical(item.values(bytes)[0 * item.columns + point], item.value(bytes, 0, point))
+    prove identical(
+      other.values(other_bytes)[0 * other.columns + point],
+      other.value(other_bytes, 0, point),
+    )
   }
 }
 

@@ -28,7 +28,20 @@ pub fn resample(values: [F64], from: Grid, to: Grid) -> List<F64> {
 
 // Turns a table's rows into its columns.
 pub fn transpose(values: [F64], rows: Int, columns: Int) -> List<F64> {
+  require rows >= 1, columns >= 1, values.size == rows * columns
+  claim identical(result[..], transposed(values, rows, columns))
+
   List.filled_by(values.size, index => values[(index % rows) * columns + index / rows])
+}
+
+pub spec fn transposed(values: [F64], rows: Int, columns: Int) -> [F64] {
+  require rows >= 1
+  claim result.size == values.size
+
+  range_list(0, values.size).map(index => {
+    (row, column) = (index % rows, index / rows)
+    values.get(row * columns + column) else F64.nan()
+  })
 }
 
 // Both lists increase, so one pass finds every position.

@@ -1,11 +1,16 @@
 // Carries a tune from one firmware's image into another's. Items are matched by name.
 
+part proofs/transfer
+
 import ./image { Image, Patch }
-import ./item { Id, Item, same_words_increase_alike }
+import ./item { Id, Item, same_words_increase_alike, same_words_read_alike }
 import ./problem { Problem }
 import ./report { Entry, Obstacle, Outcome, Report }
 import ./resample { Grid, transpose }
-import ./transfer_rules { has_same_axes, is_same_definition, keeps_if_unchanged }
+import ./transfer_rules {
+  has_same_axes, is_largest_change, is_same_definition, is_true_outcome, is_true_report,
+  keeps_if_unchanged, lists_removed, pair_of, rounded, would_increase,
+}
 
 // The bytes that an item of the new firmware gets, and where they came from.
 type Carried { bytes: List<u8>, outcome: Outcome }
@@ -20,16 +25,20 @@ pub fn transfer(source: Image, edit target: Image) -> Report fails Problem {
     }
   }
 
-  claim if succeeds {
-    (every item in target.layout.items {
-      any entry in result.entries { entry.item == item.name() }
-    }) and every item in source.layout.items { is_listed_if_removed(result.entries, target, item) }
-  }
+  claim if succeeds { is_true_report(result, source, old target, target) }
 
   var patches = List<Patch>(), entries = List<Entry>()
   for id, item in target.layout.items {
     invariant patches.size == id and entries.size == id
     invariant every done in 0..id { entries[done].item == target.item(done).name() }
+    invariant every done in 0..id {
+      is_carried(source, target, done, entries[done].outcome, patches[done].bytes)
+    }
+
+    invariant every done in 0..id {
+      is_carried_axis(source, target, target.item(done), patches[done].bytes)
+    }
+
     invariant every done in 0..id {
       keeps_if_unchanged(source, target, target.item(done), patches[done].bytes)
     }
@@ -43,56 +52,99 @@ pub fn transfer(source: Image, edit target: Image) -> Report fails Problem {
     entries.push(Entry { item: item.name(), outcome })
   }
 
-  for id, item in source.layout.items {
-    invariant entries.size >= target.layout.items.size
-    invariant every done, each in target.layout.items { entries[done].item == each.name() }
-    invariant every done in 0..id { is_listed_if_removed(entries, target, source.item(done)) }
+  spec before = target
+  target.apply(patches)
+  prove every item in target.layout.items {
+    is_carried_axis(source, before, item, target.bytes_of(item))
+  }
 
+  prove every id, item in target.layout.items {
+    is_true_outcome(
+      entries[id].outcome,
+      source,
+      before,
+      item,
+      target.grid(item),
+      target.bytes_of(item),
+    )
+  } by {
+    prove target.has(item) and before.has(item)
+    ends_up_with_grid(source, before, target, item)
+    prove target.bytes_of(item) == patches[id].bytes
+    ends_up_true(source, before, target, id, entries[id].outcome, patches[id].bytes)
+  }
+
+  Report { entries: entries + removed(source, target) }
+}
+
+// Returns an entry for each item that only the old firmware has.
+fn removed(source: Image, target: Image) -> List<Entry> {
+  claim lists_removed(result, source, target)
+
+  var entries = List<Entry>()
+  for item in source.layout.items {
     if target.layout.find(item.name()) is none {
       entries.push(Entry { item: item.name(), outcome: :left_behind(:removed) })
     }
   }
 
-  target.apply(patches)
-  Report { entries }
-}
-
-pub spec fn is_listed_if_removed(entries: [Entry], target: Image, item: Item) -> Bool {
-  target.layout.find(item.name()) is not none or any entry in entries {
-    entry.item == item.name() and entry.outcome is :left_behind(:removed)
-  }
+  entries
 }
 
 fn carry(source: Image, target: Image, id: Id) -> Carried fails Problem {
   proved require id < target.layout.items.size
-  spec item = target.item(id)
-  claim if succeeds and item.is_axis() { item.is_increasing(result.bytes) }
-  claim if succeeds { keeps_if_unchanged(source, target, item, result.bytes) }
+  claim if succeeds { target.accepts(id, result.bytes) }
+  claim if succeeds {
+    keeps_if_unchanged(source, target, target.item(id), result.bytes)
+  }
 
-  if target.item(id).is_table() {
-    carry_table(source, target, target.item(id))
+  claim if succeeds { is_carried(source, target, id, result.outcome, result.bytes) }
+  claim if succeeds {
+    is_carried_axis(source, target, target.item(id), result.bytes)
+  }
+
+  item = target.item(id)
+  if item.is_table() {
+    carry_table(source, target, item)
   } else {
-    carry_alone(source, target, target.item(id))
+    carry_alone(source, target, item)
   }
 }
 
 // Carries a constant or an axis, which depend on no other item.
 fn carry_alone(source: Image, target: Image, item: Item) -> Carried {
+  proved require target.has(item) and not item.is_table()
+  claim result.bytes.size == item.end - item.start
+  claim if item.is_axis() { item.is_increasing(result.bytes) }
+  claim keeps_if_unchanged(source, target, item, result.bytes)
+  claim is_true_outcome(result.outcome, source, target, item, target.grid(item), result.bytes)
+
   id = source.layout.find(item.name())
     else return Carried { bytes: target.bytes_of(item), outcome: :added }
 
   tuned = source.item(id)
   if item.is_defined_like(tuned) { return copied(source, tuned, item) }
-  convert(source, tuned, item) catch obstacle {
+  convert(source, tuned, target, item) catch obstacle {
     Carried { bytes: target.bytes_of(item), outcome: :left_behind(obstacle) }
   }
 }
 
-fn convert(source: Image, tuned: Item, item: Item) -> Carried fails Obstacle {
+fn convert(source: Image, tuned: Item, target: Image, item: Item) -> Carried fails Obstacle {
+  proved require source.has(tuned) and target.has(item)
+  proved require not item.is_table() and not is_same_definition(tuned.definition, item.definition)
+  spec pair = pair_of(source, tuned, target, item)
+  claim if succeeds {
+    pair.has_followed(result.outcome, target.grid(item), result.bytes)
+  }
+
+  claim if succeeds and item.is_axis() { item.is_increasing(result.bytes) }
+  claim if fails obstacle { pair.is_stopped_by(obstacle, target.grid(item)) }
+
   if item.definition.shape != tuned.definition.shape { fail Obstacle.different_shape }
   if item.definition.unit != tuned.definition.unit { fail Obstacle.different_unit }
   carried = converted(item, tuned.values(source.bytes_of(tuned)))
   if item.is_axis() {
+    proof increases_as_stored(item, carried.bytes, tuned.values(source.bytes_of(tuned)))
     item.check_increasing(carried.bytes) catch problem { fail Obstacle.refused(problem) }
   }
 
@@ -101,13 +153,25 @@ fn convert(source: Image, tuned: Item, item: Item) -> Carried fails Obstacle {
 
 // Fails if the table gets no tuned values, and its own can't follow its axes either.
 fn carry_table(source: Image, target: Image, item: Item) -> Carried fails Problem {
+  proved require target.has(item) and item.is_table()
+  claim if succeeds { result.bytes.size == item.end - item.start }
+  claim if succeeds { keeps_if_unchanged(source, target, item, result.bytes) }
+  claim if succeeds and carried_grid(source, target, item) returns grid {
+    is_true_outcome(result.outcome, source, target, item, grid, result.bytes)
+  }
+
   id = source.layout.find(item.name()) else return Carried {
     bytes: target.resampled(item, carried_grid(source, target, item)),
     outcome: :added,
   }
 
   tuned = source.item(id)
-  if is_unchanged(source, tuned, target, item) { return copied(source, tuned, item) }
+  proof finds_unchanged(source, tuned, target, item)
+  if is_unchanged(source, tuned, target, item) {
+    proof keeps_grid(source, tuned, target, item)
+    return copied(source, tuned, item)
+  }
+
   grid = carried_grid(source, target, item)
   convert_table(source, tuned, target, item, grid) catch obstacle {
     Carried { bytes: target.resampled(item, grid), outcome: :left_behind(obstacle) }
@@ -130,26 +194,33 @@ fn is_same_axis(source: Image, tuned: Id?, target: Image, axis: Id?) -> Bool {
 
 // Returns the points that a table's axes will have after the transfer.
 fn carried_grid(source: Image, target: Image, item: Item) -> Grid {
-  item.grid(id => target.item(id).values(carry_alone(source, target, target.item(id)).bytes))
+  proved require target.has(item)
+  claim if item.is_table() { item.is_sized_for(result) }
+
+  item.grid(id => carried_points(source, target, id))
+}
+
+fn carried_points(source: Image, target: Image, axis: Id) -> List<F64> {
+  proved require axis < target.layout.items.size and target.item(axis).is_axis()
+
+  target.item(axis).values(carry_alone(source, target, target.item(axis)).bytes)
 }
 
 fn convert_table(source: Image, tuned: Item, target: Image, item: Item, grid: Grid) -> Carried
     fails Obstacle {
-  if item.shape().size != tuned.shape().size or not tuned.is_table() {
-    fail Obstacle.different_shape
-  }
-
-  if item.definition.unit != tuned.definition.unit { fail Obstacle.different_unit }
+  proved require source.has(tuned) and target.has(item) and item.is_table()
+  proved require item.is_sized_for(grid)
+  spec pair = pair_of(source, tuned, target, item)
+  claim if succeeds { pair.has_followed(result.outcome, grid, result.bytes) }
+  claim if fails obstacle { pair.is_stopped_by(obstacle, grid) }
 
   var values = tuned.values(source.bytes_of(tuned)), tuned_grid = source.grid(tuned)
-  before = quantities(source, tuned)
-  after = quantities(target, item)
-  if after != before {
-    if after != before.reversed() { fail Obstacle.different_axes }
+  if needs_turning(source, tuned, target, item) {
     values = transpose(values, tuned.rows, tuned.columns)
     swap(edit tuned_grid.rows, edit tuned_grid.columns)
   }
 
+  prove identical(tuned_grid, pair.tuned_grid) and identical(values[..], pair.tuned_values)
   if grid != tuned_grid {
     bytes = item.encode_resampled(values, tuned_grid, grid) catch problem {
       fail Obstacle.refused(problem)
@@ -163,13 +234,31 @@ fn convert_table(source: Image, tuned: Item, target: Image, item: Item, grid: Gr
   }
 }
 
-// Returns the name and unit of each of a table's axes. A unit alone can't show that two axes
-// measure the same thing, as with the angles of the steering wheel and of the road wheels.
-fn quantities(image: Image, item: Item) -> List<(Text, Text)> {
-  [item.row_axis, item.column_axis].filter_map(axis => {
-    definition = image.item(try axis).definition
-    (definition.name, definition.unit)
-  })
+// Whether a map's rows and columns have changed places. Fails if the table measures something else.
+fn needs_turning(source: Image, tuned: Item, target: Image, item: Item) -> Bool fails Obstacle {
+  proved require source.has(tuned) and target.has(item) and item.is_table()
+  spec pair = pair_of(source, tuned, target, item)
+  claim if succeeds { pair.is_comparable() and result == pair.is_turned }
+  claim if fails obstacle { pair.differs_by(obstacle) }
+
+  if item.shape().size != tuned.shape().size or not tuned.is_table() {
+    fail Obstacle.different_shape
+  }
+
+  if item.definition.unit != tuned.definition.unit { fail Obstacle.different_unit }
+
+  (rows, columns) = (quantity(source, tuned.row_axis), quantity(source, tuned.column_axis))
+  after = (quantity(target, item.row_axis), quantity(target, item.column_axis))
+  if after == (rows, columns) { return false }
+  if after != (columns, rows) { fail Obstacle.different_axes }
+  true
+}
+
+// Returns an axis's name and unit. A unit alone can't show that two axes measure the same thing, as
+// with the angles of the steering wheel and of the road wheels.
+fn quantity(image: Image, axis: Id?) -> (Text, Text)? {
+  definition = image.item(try axis).definition
+  (definition.name, definition.unit)
 }
 
 fn copied(source: Image, tuned: Item, item: Item) -> Carried {
@@ -184,9 +273,19 @@ fn copied(source: Image, tuned: Item, item: Item) -> Carried {
 }
 
 fn converted(item: Item, values: [F64]) -> Carried fails Obstacle {
+  claim succeeds == item.can_hold(values)
+  claim if fails obstacle { obstacle is :refused(_) }
+  claim if succeeds { item.holds(result.bytes, values) }
+  claim if succeeds {
+    result.outcome is :converted(rounding)
+      and is_largest_change(rounding, values, item.values(result.bytes))
+  }
+
   bytes = item.encode(values) catch problem { fail Obstacle.refused(problem) }
   var rounding = 0.0
   for index, stored in item.values(bytes) {
+    invariant is_largest_change(rounding, values[..index], item.values(bytes)[..index])
+
     rounding = max(rounding, (stored - values[index]).abs())
   }
 

@@ -2,8 +2,11 @@
 // changed, since a slip there would then be in the rule too.
 
 import ./description { Definition, Shape }
+import ./encoding { Encoding }
 import ./image { Image }
-import ./item { Item }
+import ./item { Id, Item }
+import ./report { Entry, Obstacle, Outcome, Report }
+import ./resample { Grid, transposed }
 
 // Whether two definitions are equal, apart from the address and a map's order.
 pub spec fn is_same_definition(before: Definition, after: Definition) -> Bool {
@@ -37,4 +40,195 @@ pub spec fn keeps_if_unchanged(source: Image, target: Image, item: Item, bytes: 
       and has_same_axes(source, target, item.definition.shape) {
     item.has_words_of(bytes, source.item(id), source.bytes_of(source.item(id)))
   }
+}
+
+// Whether a report has a true entry for each item of the new firmware, and then lists the removed.
+pub spec fn is_true_report(report: Report, source: Image, before: Image, after: Image) -> Bool {
+  count = after.layout.items.size
+  identical(before.layout, after.layout)
+    and report.entries.size >= count
+    and lists_removed(report.entries[count..], source, after)
+    and every id, item in after.layout.items {
+      entry = report.entries[id]
+      entry.item == item.name()
+        and is_true_outcome(
+          entry.outcome,
+          source,
+          before,
+          item,
+          after.grid(item),
+          after.bytes_of(item),
+        )
+    }
+}
+
+// Whether these entries are for just the items that only the old firmware has.
+pub spec fn lists_removed(entries: [Entry], source: Image, target: Image) -> Bool {
+  (every entry in entries {
+    entry.outcome is :left_behind(:removed)
+      and source.layout.find(entry.item) is not none
+      and target.layout.find(entry.item) is none
+  })
+    and every item in source.layout.items {
+      target.layout.find(item.name()) is not none
+        or any entry in entries { entry.item == item.name() }
+    }
+}
+
+// Whether an outcome is true of an item of the new firmware, which ended up with these bytes and
+// with axes at these points. `target` is that firmware's image before the transfer.
+pub spec fn is_true_outcome(
+  outcome: Outcome,
+  source: Image,
+  target: Image,
+  item: Item,
+  grid: Grid,
+  bytes: [u8],
+) -> Bool {
+  opaque
+
+  if not target.has(item) { return false }
+  id = source.layout.find(item.name())
+    else return outcome is :added and target.gives(item, grid, bytes)
+
+  tuned = source.layout.items.get(id) else return false
+  if not source.has(tuned) { return false }
+  pair = pair_of(source, tuned, target, item)
+  if outcome is :left_behind(obstacle) {
+    pair.is_stopped_by(obstacle, grid) and target.gives(item, grid, bytes)
+  } else {
+    pair.has_followed(outcome, grid, bytes)
+  }
+}
+
+// An item that both firmwares have, as `tuned` in the old one and as `item` in the new one.
+pub data Pair {
+  tuned: Item,
+  item: Item,
+  // Whether the rows and the columns each measure what they did, or else have changed places.
+  is_straight: Bool,
+  is_turned: Bool,
+  tuned_bytes: List<u8>,
+  // These two are turned if the map is.
+  tuned_values: List<F64>,
+  tuned_grid: Grid,
+}
+
+pub spec fn pair_of(source: Image, tuned: Item, target: Image, item: Item) -> Pair {
+  require source.has(tuned)
+
+  is_straight = is_same_quantity(source, tuned.row_axis, target, item.row_axis)
+    and is_same_quantity(source, tuned.column_axis, target, item.column_axis)
+  is_turned = not is_straight
+    and is_same_quantity(source, tuned.row_axis, target, item.column_axis)
+    and is_same_quantity(source, tuned.column_axis, target, item.row_axis)
+
+  tuned_bytes = source.bytes_of(tuned)
+  values = tuned.values(tuned_bytes)
+  grid = source.grid(tuned)
+  Pair {
+    tuned,
+    item,
+    is_straight,
+    is_turned,
+    tuned_bytes,
+    tuned_values: if is_turned { transposed(values, tuned.rows, tuned.columns) } else { values },
+    tuned_grid: if is_turned { Grid { rows: grid.columns, columns: grid.rows } } else { grid },
+  }
+}
+
+spec fn is_same_quantity(source: Image, tuned_axis: Id?, target: Image, axis: Id?) -> Bool {
+  match (tuned_axis, axis) {
+    (some(before), some(after)) => source.layout.items.get(before) is some(first)
+      and target.layout.items.get(after) is some(second)
+      and first.name() == second.name()
+      and first.definition.unit == second.definition.unit
+    else => tuned_axis is none and axis is none
+  }
+}
+
+// Whether these bytes have the tuned values, in the way that the outcome says.
+pub spec fn Pair.has_followed(self, outcome: Outcome, grid: Grid, bytes: [u8]) -> Bool {
+  opaque
+  @is_comparable() and match outcome {
+    :copied => @has_same_points(grid)
+      and not @is_turned
+      and identical(@item.encoding, @tuned.encoding)
+      and @item.has_words_of(bytes, @tuned, @tuned_bytes)
+    :converted(rounding) => @has_same_points(grid)
+      and not @must_copy(grid)
+      and @item.holds(bytes, @tuned_values)
+      and is_largest_change(rounding, @tuned_values, @item.values(bytes))
+    :resampled =>
+      not @has_same_points(grid) and @item.resamples_to(@tuned_values, @tuned_grid, grid, bytes)
+    :added | :left_behind(_) => false
+  }
+}
+
+// Whether the obstacle is really there. So an item that can follow has to.
+pub spec fn Pair.is_stopped_by(self, obstacle: Obstacle, grid: Grid) -> Bool {
+  opaque
+  if obstacle is :refused(_) {
+    @is_comparable() and not @must_copy(grid) and @cannot_store(grid)
+  } else {
+    @differs_by(obstacle)
+  }
+}
+
+// An unchanged item has to be copied if it has the same points, even when its axes were redefined.
+pub spec fn Pair.must_copy(self, grid: Grid) -> Bool {
+  is_same_definition(@tuned.definition, @item.definition) and @has_same_points(grid)
+}
+
+// Whether one of the tuned values has no word, or an axis's words wouldn't increase.
+pub spec fn Pair.cannot_store(self, grid: Grid) -> Bool {
+  values = @tuned_values
+  if not @has_same_points(grid) { return @item.resamples_to(values, @tuned_grid, grid, none) }
+  not @item.can_hold(values) or (@item.is_axis() and not would_increase(@item.encoding, values))
+}
+
+pub spec fn would_increase(encoding: Encoding, points: [F64]) -> Bool {
+  (every at in 0..points.size { rounded(encoding, points[at]).is_finite() })
+    and every at in 1..points.size {
+      rounded(encoding, points[at - 1]) < rounded(encoding, points[at])
+    }
+}
+
+pub spec fn rounded(encoding: Encoding, value: F64) -> F64 {
+  if encoding.encode(value) is some(word) { encoding.decode(word) } else { F64.nan() }
+}
+
+// Whether the two are the same kind of item, and measure the same things.
+pub spec fn Pair.is_comparable(self) -> Bool {
+  @has_same_kind() and @has_same_unit() and (@is_straight or @is_turned)
+}
+
+pub spec fn Pair.differs_by(self, obstacle: Obstacle) -> Bool {
+  match obstacle {
+    :different_shape => not @has_same_kind()
+    :different_unit => not @has_same_unit()
+    :different_axes => @has_same_kind() and not @is_straight and not @is_turned
+    :removed | :refused(_) => false
+  }
+}
+
+spec fn Pair.has_same_kind(self) -> Bool {
+  match (@tuned.definition.shape, @item.definition.shape) {
+    (:constant, :constant) | (:curve(_), :curve(_)) | (:map(_), :map(_)) => true
+    (:axis(before), :axis(after)) => before == after
+    else => false
+  }
+}
+
+spec fn Pair.has_same_unit(self) -> Bool { @tuned.definition.unit == @item.definition.unit }
+
+pub spec fn Pair.has_same_points(self, grid: Grid) -> Bool {
+  not @item.is_table() or grid == @tuned_grid
+}
+
+pub spec fn is_largest_change(largest: F64, before: [F64], after: [F64]) -> Bool {
+  before.size == after.size
+    and (every index in 0..after.size { not (after[index] - before[index]).abs() > largest })
+    and (largest == 0.0
+      or any index in 0..after.size { identical((after[index] - before[index]).abs(), largest) })
 }

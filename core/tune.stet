@@ -5,7 +5,7 @@ import ./layout { Layout }
 import ./problem { Problem }
 import ./report { Report }
 import ./transfer { transfer }
-import ./transfer_rules { keeps_if_unchanged }
+import ./transfer_rules { is_true_report, keeps_if_unchanged }
 
 // A tuning session. Edits go to the working image, and the reference image is there to compare it
 // with and to go back to.
@@ -125,6 +125,8 @@ pub fn Tune.transfer_from(edit self, source: Image) -> Report fails Problem {
       keeps_if_unchanged(source, old @working, item, @working.bytes_of(item))
     }
   }
+
+  claim if succeeds { is_true_report(result, source, old @working, @working) }
 
   transfer(source, edit @working)
 }
