@@ -34,6 +34,14 @@ pub type Obstacle =
 
 // Returns the entries for what could not follow.
 pub fn Report.left_behind(self) -> List<Entry> {
+  claim every entry in @entries {
+    entry.outcome is not :left_behind(_) or any listed in result { identical(listed, entry) }
+  }
+
+  claim every listed in result {
+    listed.outcome is :left_behind(_) and any entry in @entries { identical(listed, entry) }
+  }
+
   @entries.filter(entry => entry.outcome is :left_behind(_))
 }
 

@@ -62,6 +62,19 @@ pub spec fn is_true_report(report: Report, source: Image, before: Image, after: 
     }
 }
 
+// Whether an item of the old firmware has its values in the new one, or else is in the list.
+pub spec fn is_accounted_for(tuned: Item, listed: [Entry], source: Image, after: Image) -> Bool {
+  (any entry in listed { entry.item == tuned.name() })
+    or (after.layout.find(tuned.name()) is some(id)
+      and source.has(tuned)
+      and after.layout.items.get(id) is some(item)
+      and after.has(item)
+      and any outcome: Outcome {
+        pair_of(source, tuned, after, item)
+          .has_followed(outcome, after.grid(item), after.bytes_of(item))
+      })
+}
+
 // Whether these entries are for just the items that only the old firmware has.
 pub spec fn lists_removed(entries: [Entry], source: Image, target: Image) -> Bool {
   (every entry in entries {

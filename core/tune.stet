@@ -5,7 +5,7 @@ import ./layout { Layout }
 import ./problem { Problem }
 import ./report { Report }
 import ./transfer { transfer }
-import ./transfer_rules { is_true_report, keeps_if_unchanged }
+import ./transfer_rules { is_accounted_for, is_true_report, keeps_if_unchanged }
 
 // A tuning session. Edits go to the working image, and the reference image is there to compare it
 // with and to go back to.
@@ -127,6 +127,13 @@ pub fn Tune.transfer_from(edit self, source: Image) -> Report fails Problem {
   }
 
   claim if succeeds { is_true_report(result, source, old @working, @working) }
+
+  // Nothing is lost silently.
+  claim if succeeds {
+    every item in source.layout.items {
+      is_accounted_for(item, result.left_behind(), source, @working)
+    }
+  }
 
   transfer(source, edit @working)
 }
