@@ -131,9 +131,6 @@ pub fn Item.values(self, bytes: [u8]) -> List<F64> {
   values.reserve(@rows * @columns)
   for row in 0..@rows {
     invariant values.size == row * @columns
-    invariant every r in 0..row {
-      every c in 0..@columns { identical(values[r * @columns + c], @value(bytes, r, c)) }
-    }
 
     for column in 0..@columns {
       invariant values.size == row * @columns + column
@@ -261,10 +258,6 @@ pub fn Item.encode(self, values: [F64]) -> List<u8> fails Problem {
 
   var bytes = List.filled(@end - @start, u8(0))
   for row in 0..@rows {
-    invariant every r in 0..row {
-      every c in 0..@columns { @holds_at(bytes, r, c, values[r * @columns + c]) }
-    }
-
     for column in 0..@columns {
       invariant every r in 0..row {
         every c in 0..@columns { @holds_at(bytes, r, c, values[r * @columns + c]) }
@@ -372,17 +365,6 @@ pub proof fn same_words_read_alike(item: Item, bytes: [u8], other: Item, other_b
   require item.is_defined_like(other), item.rows == 1, other.is_increasing(other_bytes)
   require item.has_words_of(bytes, other, other_bytes)
   claim item.values(bytes) == other.values(other_bytes)
-
-  prove every point in 0..item.columns {
-    item.values(bytes)[point] == other.values(other_bytes)[point]
-  } by {
-    same_value(item, bytes, other, other_bytes, 0, point)
-    prove identical(item.values(bytes)[0 * item.columns + point], item.value(bytes, 0, point))
-    prove identical(
-      other.values(other_bytes)[0 * other.columns + point],
-      other.value(other_bytes, 0, point),
-    )
-  }
 }
 
 proof fn same_value(

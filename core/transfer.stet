@@ -30,10 +30,6 @@ pub fn transfer(source: Image, edit target: Image) -> Report fails Problem {
   var patches = List<Patch>(), entries = List<Entry>()
   for id, item in target.layout.items {
     invariant patches.size == id and entries.size == id
-    invariant every done in 0..id { entries[done].item == target.item(done).name() }
-    invariant every done in 0..id {
-      is_carried(source, target, done, entries[done].outcome, patches[done].bytes)
-    }
 
     invariant every done in 0..id {
       is_carried_axis(source, target, target.item(done), patches[done].bytes)
@@ -54,9 +50,6 @@ pub fn transfer(source: Image, edit target: Image) -> Report fails Problem {
 
   spec before = target
   target.apply(patches)
-  prove every item in target.layout.items {
-    is_carried_axis(source, before, item, target.bytes_of(item))
-  }
 
   prove every id, item in target.layout.items {
     is_true_outcome(
@@ -68,7 +61,6 @@ pub fn transfer(source: Image, edit target: Image) -> Report fails Problem {
       target.bytes_of(item),
     )
   } by {
-    prove target.has(item) and before.has(item)
     ends_up_with_grid(source, before, target, item)
     prove target.bytes_of(item) == patches[id].bytes
     ends_up_true(source, before, target, id, entries[id].outcome, patches[id].bytes)
@@ -284,8 +276,6 @@ fn converted(item: Item, values: [F64]) -> Carried fails Obstacle {
   bytes = item.encode(values) catch problem { fail Obstacle.refused(problem) }
   var rounding = 0.0
   for index, stored in item.values(bytes) {
-    invariant is_largest_change(rounding, values[..index], item.values(bytes)[..index])
-
     rounding = max(rounding, (stored - values[index]).abs())
   }
 

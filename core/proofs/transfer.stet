@@ -51,8 +51,6 @@ proof fn ends_up_with_points(source: Image, before: Image, after: Image, id: Id)
 
   claim carried_points(source, before, id) returns _
   claim identical(carried_points(source, before, id), axis.values(after.bytes_of(axis)))
-
-  unfold is_carried_axis(source, before, axis, after.bytes_of(axis))
 }
 
 proof fn ends_up_true(
@@ -71,25 +69,6 @@ proof fn ends_up_true(
   require is_carried_grid(source, before, item, after.grid(item))
 
   claim is_true_outcome(outcome, source, before, item, after.grid(item), after.bytes_of(item))
-
-  prove is_true_outcome(outcome, source, before, item, after.grid(item), bytes) by {
-    unfold is_carried(source, before, id, outcome, bytes)
-  }
-
-  same_bytes(outcome, source, before, item, after.grid(item), bytes, after.bytes_of(item))
-}
-
-proof fn same_bytes(
-  outcome: Outcome,
-  source: Image,
-  target: Image,
-  item: Item,
-  grid: Grid,
-  a: [u8],
-  b: [u8],
-) {
-  require a == b, is_true_outcome(outcome, source, target, item, grid, a)
-  claim is_true_outcome(outcome, source, target, item, grid, b)
 }
 
 proof fn finds_unchanged(source: Image, tuned: Item, target: Image, item: Item) {
@@ -137,7 +116,5 @@ proof fn increases_as_stored(axis: Item, bytes: [u8], points: [F64]) {
 
   prove every at in 0..points.size {
     identical(axis.value(bytes, 0, at), rounded(axis.encoding, points[at]))
-  } by {
-    prove axis.holds_at(bytes, 0, at, points[0 * axis.columns + at])
   }
 }
