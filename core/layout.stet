@@ -42,6 +42,20 @@ spec fn is_linked(item: Item, ids: Map<Text, Id>) -> Bool {
   }
 }
 
+// The claims about edits find axes and their tables by these two calls, just as the code does.
+pub proof fn tables_use_the_axes_that_they_name(layout: Layout, item_id: Id, axis_id: Id) {
+  require item_id < layout.items.size, axis_id < layout.items.size
+
+  spec item = layout.items[item_id]
+  spec name = layout.items[axis_id].name()
+  claim item.is_axis() == (item.definition.shape is :axis(_))
+  claim item.uses_axis(axis_id) == match item.definition.shape {
+    :constant | :axis(_) => false
+    :curve(axis) => axis == name
+    :map(axes) => axes.rows == name or axes.columns == name
+  }
+}
+
 pub data InvalidDescription { item: Text, flaw: Flaw }
 
 pub type Flaw =
