@@ -10,6 +10,8 @@
 - **What if an image already holds a value outside its limits?** It opens, so that the value can be
   mended. A transfer of an unchanged definition and a revert keep that value as it is, but nothing
   works out a new value that is outside the limits.
+- **Should a `float32` that is on its limit follow into whole-number storage with the same limit?** Today
+  it may not. 0.1f is a little over 0.1, so it's left behind and listed, like any value past a limit.
 
 ## Rules that must always hold
 1. Every axis is strictly increasing, in physical units and after rounding.
@@ -20,12 +22,14 @@
 5. The reference image changes only when I ask for that.
 6. An item whose definition is unchanged keeps its exact stored values in new firmware.
 7. Nothing is lost silently in a transfer: whatever could not follow is listed, with the reason.
+8. Whatever can follow does follow, and the report is true of the bytes that each item got.
 
 ## Other rules
 - A value halfway between two steps goes to the even stored number.
 - A resampled value that is within a millionth of a step of such a tie, or of a limit, counts as being
   on it, since the arithmetic isn't exact. A value that is given or converted gets no such allowance.
 - A value just outside a limit is refused, even if it would round to a step inside.
+- If a value's nearest step reads as past a limit, by however little, it gets the next step inside.
 - Limits may be wider than the storage. A value that the storage can't hold is then refused.
 - The limit of a `float32` item is widened to the nearest float, so that 0.1f is within a limit of 0.1.
 - A factor may be negative. An axis's stored numbers then have to fall, so that its points rise.
@@ -38,4 +42,5 @@
 - An item follows in a transfer whole or not at all, and is never clamped to new limits.
 - An axis whose number of points has changed keeps the new firmware's points.
 - A table follows only if its axes have the same names and units as before.
+- A limit or an offset of -0 is the same as 0.
 - A description in JSON is refused if it has a field that we don't know.

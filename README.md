@@ -77,29 +77,52 @@ A report has an entry for each item of either firmware:
 
 ## What's proved
 
+Of images and edits:
 - Every axis in a working or reference image is strictly increasing, as it's stored and read.
 - A refused edit, revert or transfer changes nothing.
 - `set` and `set_values` accept only values within the limits, and the words that they store read as
-  values within the limits. `set` leaves the item's other cells alone.
+  values within the limits. `set` leaves the item's other cells alone. For whole-number storage, the
+  limits are exactly the description's.
+- An edit of a constant or a table is accepted if its position and count are right and a step was found
+  for each value. So is `set_values` on an axis, if the stored points increase and its tables can follow.
 - When `set`, `set_values` or `revert` changes an axis, every table that names it is replaced by its
   resampled version, which has either the same bytes or only values within the limits. No byte changes
   outside the edited item and those tables.
+- A revert gives a constant or an axis the reference's exact bytes, and is never refused for a constant.
+  It gives a table those bytes too if its points are the reference's, and otherwise their resampled
+  version. `revert_all` and `keep_as_reference` copy the whole image, and `changed` has an item's name
+  just if its bytes differ.
 - Only `keep_as_reference` changes the reference image.
-- In a transfer, an item keeps its exact stored values if it and its axes were found to be unchanged.
-  The report has an entry for each item of the new firmware, and lists each one that was removed.
-- The items of a layout never overlap, and each name finds its own item.
+- The items of a layout never overlap, each name finds its own item, and each item has as many rows and
+  columns as its definition gives.
+
+Of a call of `transfer_from` that succeeds (core/transfer_rules.stet has the rules in full):
+- An item keeps its exact stored values if its definition and those of its axes are equal in the two
+  descriptions, apart from addresses and orders. So does an unchanged table whose axes were redefined,
+  if they keep their names and units and get the same points.
+- Each item of the old firmware either has its values in the new image, or is in `left_behind()`.
+- The report has an entry for each item of either firmware, and each outcome is true of the bytes and
+  the axis points that its item ends up with. `converted` gives the largest rounding of any cell, and a
+  table that follows is `resampled` just if its points have changed.
+- An item is left behind only if it was removed, or its shape, unit or axes really differ, or no step
+  was found for one of its values, or its points would no longer increase. It then keeps the new
+  firmware's values, as an added item does, resampled if its axes have moved.
+
+The claims call the code that reads and resamples values, and say nothing about a call that panics.
 
 ## What's only tested
 
-- The arithmetic: scales, limits as they're taken from a description, rounding to the nearest step,
-  which bytes a row and column lead to, and the values that resampling gives.
-- That valid edits and transfers are accepted, and that a revert gives the reference's values.
-- Deciding that a definition is unchanged, which outcome a report gives, and the values of items that
-  are converted, resampled or left behind.
+- The arithmetic: scales, a float's widened limits, finding the nearest step and breaking a tie, which
+  bytes a row and column lead to, fetching a table's axis points, and the values that resampling gives.
+  Resampling is done in F64, so its errors can still decide a tie between 32-bit numbers in the billions.
+- That `set` on an axis, and a revert of an axis or a table, are accepted when they should be.
+- That a transfer fails only when one of the new firmware's own tables can't follow its axes.
+- Which item and cell a refusal names, the wording of messages, and the reading of JSON.
 
-Besides examples, the tests make random edits and transfers on random firmware, and judge the bytes by
-a separate, plain reading of the description. Indexes and integer arithmetic that aren't proved are
-checked at run time.
+Besides examples, the tests make random edits, reverts and transfers on random firmware, with decimal
+factors, limits between steps, numbers of every size and values outside their limits. A separate model
+says which calls have to be accepted, which step each cell has to get, and what the report has to say.
+Indexes and integer arithmetic that aren't proved are checked at run time.
 
 ## Speed
 
