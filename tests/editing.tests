@@ -1,4 +1,4 @@
-import calibration { MapAxes, Problem, Tune }
+import calibration { Definition, MapAxes, Problem, Tune }
 import ./steering
 
 // Makes an edit that has to be refused without changing a byte, and returns the message.
@@ -106,4 +106,20 @@ test "a resampled value that is halfway between two steps goes to the even one" 
     tune.set("speed", 20.0, at: [1])
     expect tune.working.get("damping", [1]) == F64(tenths + tenths % 2) / 10.0
   }
+}
+
+test "a float on its limit stays there when its axis moves" {
+  var items = copy steering.definitions()[..4]
+  items[3] = Definition {
+    ..items[3],
+    storage: :float32,
+    factor: 1.8,
+    offset: 9.1,
+    max: 9.100_000_05,
+  }
+
+  var tune = steering.open(items, steering.firmware() + [0])
+  tune.set_values("damping", [9.100_000_05, 9.100_000_05, 9.100_000_05])
+  tune.set("speed", 20.0, at: [1])
+  for value in tune.working.values("damping") { expect value.is_near(9.100_000_05, 1e-12) }
 }
