@@ -1,3 +1,5 @@
+import random
+
 fn encoding(storage: Storage, factor: F64, offset: F64, min: F64, max: F64) -> Encoding {
   Encoding(storage, factor, offset, min, max) else panic("the test's scale is usable")
 }
@@ -130,5 +132,25 @@ test "a tie between two floats goes to the even one too" {
     expect wide.encode(wide.settled(tie * (1.0 + 1e-15))) == F32(odd).bits()
     expect wide.encode(tie.nextafter(0.0)) == F32(odd - 1).bits()
     expect wide.encode(tie.nextafter(2.0 * tie)) == F32(odd + 1).bits()
+  }
+}
+
+test "a value on or beside a limit is stored no further off than a step" (seed: u64) {
+  var rng = random.new(seed)
+  for _ in 0..10_000 {
+    storage = if rng.below(4) > 0 { :float32 } else { Storage.all[rng.below(Storage.all.size)] }
+    factor = [1.0, -1.0, 0.01, 1.8, 3.6, 1_000.0, 1.0 / 60.0, 0.017_453_3][rng.below(8)]
+    offset = F64.from_decimal(rng.between(-30_000, 30_000), -rng.below(4))
+
+    // The limit may be so near the offset that a float's step is finer than its reading's.
+    limit = offset + factor * F64.from_decimal(rng.between(0, 99), -rng.below(13))
+    other = limit + factor * (if rng.below(2) == 0 { 120.0 } else { -120.0 })
+    item = encoding(storage, factor, offset, min(limit, other), max(limit, other))
+    end = if limit < other { item.min } else { item.max }
+    for value in [limit, end, end.nextafter(other)] {
+      step = if storage is :float32 { (value - offset).abs() * 1.2e-7 } else { factor.abs() }
+      expect item.encode(value) is some(word)
+        and item.decode(word).is_near(value, step + 1e-14 * (offset.abs() + value.abs()))
+    }
   }
 }
