@@ -171,6 +171,12 @@ fn Encoding.break_tie(self, value: F64, number: F64) -> F64 {
   @storage.nearest(if is_above { tie + step / 2.0 } else { tie - step / 2.0 })
 }
 
+// Returns how far a stored number has to move to read as another value. That's one step, except
+// that beside an offset, many tiny floats read alike.
+fn Encoding.telling_step(self, number: F64) -> F64 {
+  max(@storage.step_at(number), 4.0 * F64.epsilon() * (@scale.addend / @scale.multiplier).abs())
+}
+
 // Returns the nearest word whose value is within the limits. Returns none if the value itself is
 // outside them, or is too large for the storage.
 pub inline fn Encoding.encode(self, value: F64) -> u32? {
@@ -184,6 +190,9 @@ pub inline fn Encoding.encode(self, value: F64) -> u32? {
 
   // The nearest step reads as just past a limit, so take the next one back.
   is_too_large = (@decode(word) > @max) == (@scale.multiplier > 0.0)
-  inner = try @storage.word_for(if is_too_large { nearest - 1.0 } else { nearest + 1.0 })
+  step = @telling_step(nearest)
+  inner = try @storage.word_for(
+    @storage.nearest(if is_too_large { nearest - step } else { nearest + step })
+  )
   if @allows(@decode(inner)) { inner } else { none }
 }

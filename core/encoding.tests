@@ -148,7 +148,8 @@ test "a value on or beside a limit is stored no further off than a step" (seed: 
     item = encoding(storage, factor, offset, min(limit, other), max(limit, other))
     end = if limit < other { item.min } else { item.max }
     for value in [limit, end, end.nextafter(other)] {
-      step = if storage is :float32 { (value - offset).abs() * 1.2e-7 } else { factor.abs() }
+      float_step = max((value - offset).abs() * 1.2e-7, factor.abs() * 1.5e-45)
+      step = if storage is :float32 { float_step } else { factor.abs() }
       expect item.encode(value) is some(word)
         and item.decode(word).is_near(value, step + 1e-14 * (offset.abs() + value.abs()))
     }
