@@ -1,4 +1,4 @@
-import calibration { Problem }
+import calibration { Definition, Problem }
 import ./steering
 
 test "changed lists the items that differ from the reference" {
@@ -60,4 +60,22 @@ test "the whole image can be kept as the reference, and gone back to" {
   tune.set("speed", 10.0, at: [1])
   tune.revert_all()
   expect tune.working.bytes == kept and tune.reference.bytes == kept
+}
+
+test "setting a float to the 0 that it already has isn't a change" {
+  (factor, offset) = each((-1.0, 0.0), (10.0, -128.73))
+  gain = Definition {
+    name: "gain",
+    address: 0x1000,
+    shape: :constant,
+    storage: :float32,
+    factor,
+    offset,
+    min: -200.0,
+    max: 200.0,
+  }
+
+  var tune = steering.open([gain], [0, 0, 0, 0])
+  tune.set("gain", tune.working.get("gain"))
+  expect tune.changed() == []
 }
