@@ -155,3 +155,16 @@ test "a value on or beside a limit is stored no further off than a step" (seed: 
     }
   }
 }
+
+test "a float that was read is written back as the same word, with any offset" (seed: u64) {
+  var rng = random.new(seed)
+  for _ in 0..200 {
+    factor = [1.0, -1.0, 0.01, -0.25, 10.0, 1.0 / 60.0][rng.below(6)]
+    offset = F64.from_decimal(rng.between(-30_000, 30_000) * rng.below(2), -rng.below(4))
+    wide = encoding(:float32, factor, offset, -1e300, 1e300)
+
+    // Other floats that are tiny beside the offset read alike, so no word could be right for all.
+    number = offset / factor * F64.from_decimal(rng.between(-999, 999), -rng.below(7))
+    for word in [u32(0), F32(number + 0.0).bits()] { expect wide.encode(wide.decode(word)) == word }
+  }
+}
