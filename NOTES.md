@@ -32,6 +32,7 @@
 - If a value's nearest step reads as past a limit, by however little, it gets the next step inside.
 - Limits may be wider than the storage. A value that the storage can't hold is then refused.
 - The limit of a `float32` item is widened to the nearest float, so that 0.1f is within a limit of 0.1.
+- A `float32` that is given the value that 0 reads as is stored as all zero bits, and never as -0.
 - A factor may be negative. An axis's stored numbers then have to fall, so that its points rise.
 - An image is refused if an axis in it isn't finite and strictly increasing. An axis may have one point.
 - An axis can't move while that would give one of its tables a value outside its limits. The refusal

@@ -154,6 +154,9 @@ pub inline fn Encoding.settled(self, value: F64) -> F64 {
 // Returns the stored number that is nearest to a physical value, or the even one at a tie. If it
 // were `inline`, `encode` would be too large for the prover to see that it returns.
 fn Encoding.nearest(self, value: F64) -> F64 {
+  // A float could also hold -0, or the rounding error of taking the offset away.
+  if @storage is :float32 and value == @scale.to_physical(0.0) { return 0.0 }
+
   number = @scale.to_number(value)
   nearest = @storage.nearest(number)
   is_clear = (number - nearest).abs() < 0.49 * @storage.step_at(number)
