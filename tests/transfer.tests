@@ -214,3 +214,19 @@ test "a limit of -0 is the same as a limit of 0" {
   expect tune.transfer_from(source.working).entries.all(entry => entry.outcome is :copied)
   expect tune.working.bytes == source.working.bytes
 }
+
+test "a float table follows if it is resampled to exactly its new limit of 0" {
+  // The new firmware only looks up torques from 0. A third of the way from -3 to 6 tenths works
+  // out as -5.6e-17.
+  var items = copy steering.definitions()[..4]
+  items[3] = Definition { ..items[3], shape: :curve("torque"), storage: :int8, min: -10.0 }
+  var source = steering.open(items, steering.firmware())
+  source.set_values("torque", [-1.0, 2.0])
+  source.set_values("damping", [-0.3, 0.6])
+
+  items[2].min = 0.0
+  items[3] = Definition { ..items[3], storage: :float32, min: 0.0 }
+  var tune = steering.open(items, steering.firmware()[..6] + [0, 4] + [0; 8])
+  expect tune.transfer_from(source.working).left_behind().map(entry => entry.item) == ["torque"]
+  expect tune.working.values("damping") == [0.0, 0.6]
+}
