@@ -27,7 +27,8 @@
 ## Other rules
 - A value halfway between two steps goes to the even stored number.
 - A resampled value that is within a millionth of a step of such a tie, or of a limit, counts as being
-  on it, since the arithmetic isn't exact. A value that is given or converted gets no such allowance.
+  on it, since the arithmetic isn't exact. So does one that is past a limit by no more than a trillionth
+  of the largest cell that it lies between. A value that is given or converted gets no such allowance.
 - A value just outside a limit is refused, even if it would round to a step inside.
 - If a value's nearest step reads as past a limit, by however little, it gets the next step inside.
 - Limits may be wider than the storage. A value that the storage can't hold is then refused.

@@ -138,15 +138,16 @@ pub inline fn Encoding.decode(self, word: u32) -> F64 {
 const slack = 1e-6
 
 // Those errors would decide a tie, or push a value that is on a limit outside it. So this moves a
-// resampled value onto a tie or a limit that it's within the slack of.
-pub inline fn Encoding.settled(self, value: F64) -> F64 {
+// resampled value onto a tie or a limit that it's within the slack of. A float's steps near 0 are
+// finer than any error, so it also moves it onto a limit that it's within `error` of.
+pub inline fn Encoding.settled(self, value: F64, error: F64) -> F64 {
   number = @scale.to_number(value)
   near = slack * @storage.step_at(number)
   tie = @storage.tie_at(number)
   is_tie = (number - tie).abs() <= near
   if @allows(value) and not is_tie { return value }
 
-  margin = near * (@scale.multiplier / @scale.divisor).abs()
+  margin = max(near * (@scale.multiplier / @scale.divisor).abs(), error)
   if not (value.is_finite() and @min - margin <= value <= @max + margin) { return value }
   min(max(if is_tie { @scale.to_physical(tie) } else { value }, @min), @max)
 }

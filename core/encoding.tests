@@ -129,7 +129,7 @@ test "a tie between two floats goes to the even one too" {
   for odd in start + 1..start + 2_000 by 2 {
     tie = F64.from_decimal(odd * factor, -2)
     expect wide.encode(tie) == F32(odd).bits()
-    expect wide.encode(wide.settled(tie * (1.0 + 1e-15))) == F32(odd).bits()
+    expect wide.encode(wide.settled(tie * (1.0 + 1e-15), 0.0)) == F32(odd).bits()
     expect wide.encode(tie.nextafter(0.0)) == F32(odd - 1).bits()
     expect wide.encode(tie.nextafter(2.0 * tie)) == F32(odd + 1).bits()
   }

@@ -276,9 +276,7 @@ pub fn Item.encode(self, values: [F64]) -> List<u8> fails Problem {
 pub fn Item.encode_resampled(self, values: [F64], from: Grid, to: Grid) -> List<u8> fails Problem {
   claim if succeeds { @is_within_limits(result) }
 
-  var resampled = resample(values, from, to)
-  for edit value in resampled { value = @encoding.settled(value) }
-  @encode(resampled)
+  @encode(resample(values, from, to).map(each => @encoding.settled(each.value, each.error)))
 }
 
 // Whether resampling gives these bytes, or for none, is refused.

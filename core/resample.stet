@@ -7,18 +7,28 @@ pub data Grid { rows: List<F64>, columns: List<F64> }
 // A place that is `fraction` of the way from the point at `index` to the next one.
 type Position { index: Int, fraction: F64 }
 
+// A resampled value, and how far rounding errors may have moved it. That depends on the cells that
+// it lies between, and not on the value: from -0.3 to 0.6, a third of the way gives -5.6e-17.
+pub data Estimate { value: F64, error: F64 }
+
+// As a share of the largest of those cells. It leaves room for the errors in the axis points too.
+const relative_error = 1e-12
+
 // The values go row by row, and so does the result.
-pub fn resample(values: [F64], from: Grid, to: Grid) -> List<F64> {
+pub fn resample(values: [F64], from: Grid, to: Grid) -> List<Estimate> {
   require values.size == from.rows.size * from.columns.size
 
   width = from.columns.size
   columns = locate(from.columns, to.columns)
-  var resampled = List<F64>()
+  var resampled = List<Estimate>()
   resampled.reserve(to.rows.size * to.columns.size)
   for row in locate(from.rows, to.rows) {
     for column in columns {
       resampled.push(interpolate(row, index => {
-        interpolate(column, at => values[index * width + at])
+        interpolate(column, at => {
+          value = values[index * width + at]
+          Estimate { value, error: value.abs() * relative_error }
+        })
       }))
     }
   }
@@ -62,11 +72,18 @@ fn locate(points: [F64], wanted: [F64]) -> List<Position> {
   positions
 }
 
-inline fn interpolate(position: Position, value_at: fn(Int) -> F64) -> F64 {
-  first = value_at(position.index)
+inline fn interpolate(position: Position, estimate_at: fn(Int) -> Estimate) -> Estimate {
+  first = estimate_at(position.index)
   if position.fraction == 0.0 { return first }
-  second = value_at(position.index + 1)
-  value = first + (second - first) * position.fraction
+  second = estimate_at(position.index + 1)
+  Estimate {
+    value: between(first.value, second.value, position.fraction),
+    error: max(first.error, second.error),
+  }
+}
+
+inline fn between(first: F64, second: F64, fraction: F64) -> F64 {
+  value = first + (second - first) * fraction
 
   // Rounding can carry the sum just past the second value, and so past a limit.
   if first <= second < value or value < second <= first { second } else { value }

@@ -1,5 +1,6 @@
 fn curve(values: [F64], from: [F64], to: [F64]) -> List<F64> {
   resample(values, Grid { rows: [0.0], columns: from }, Grid { rows: [0.0], columns: to })
+    .map(each => each.value)
 }
 
 test "a curve is read in straight lines, and holds its ends" {
@@ -14,7 +15,8 @@ test "a curve with one point is flat" {
 test "a map is read along both axes" {
   from = Grid { rows: [0.0, 4.0], columns: [0.0, 1.0, 2.0] }
   to = Grid { rows: [-1.0, 1.0, 4.0], columns: [0.5, 2.0] }
-  expect resample([0.0, 2.0, 4.0, 40.0, 42.0, 84.0], from, to) == [1.0, 4.0, 11.0, 24.0, 41.0, 84.0]
+  expect resample([0.0, 2.0, 4.0, 40.0, 42.0, 84.0], from, to).map(each => each.value)
+    == [1.0, 4.0, 11.0, 24.0, 41.0, 84.0]
 }
 
 test "a point that stays keeps its value, even beside a NaN" {

@@ -32,11 +32,14 @@ pub fn looked_up(firmware: Firmware, table: Definition, inputs: [F64], into: Def
   sum = cells.sum(cell => cell.0 * cell.1)
   (least, most) = (values.min() else sum, values.max() else sum)
   error = 8.0 * F64.epsilon() * (max(-least, most) + into.offset.abs())
-  Wanted {
-    low: (sum - error).clamp(least, most),
-    high: (sum + error).clamp(least, most),
-    slack: 1e-6,
-  }
+  (low, high) = limits(into)
+  ends = [sum - error, sum + error].map(end => {
+    value = end.clamp(least, most)
+    within = value.clamp(low, high)
+    if value.is_near(within, 1e-12 * max(-least, most)) { within } else { value }
+  })
+
+  Wanted { low: ends[0], high: ends[1], slack: 1e-6 }
 }
 
 pub fn expect_stored(after: Firmware, item: Definition, wanted: [Wanted]) {
