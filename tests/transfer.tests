@@ -230,3 +230,14 @@ test "a float table follows if it is resampled to exactly its new limit of 0" {
   expect tune.transfer_from(source.working).left_behind().map(entry => entry.item) == ["torque"]
   expect tune.working.values("damping") == [0.0, 0.6]
 }
+
+test "a float that was tuned to its limit follows into whole numbers with the same limit" {
+  fixed = Definition { ..steering.definitions()[0], factor: 0.001, max: 0.1 }
+  var source = steering.open([Definition { ..fixed, storage: :float32, factor: 1.0 }], [0; 5])
+  source.set("max_torque", 0.1)
+
+  var tune = steering.open([fixed], [0; 3])
+  expect tune.transfer_from(source.working).entries.map(entry => "{entry}")
+    == ["max_torque was converted, and rounded by up to 1.49e-9"]
+  expect tune.working.get("max_torque") == 0.1
+}
