@@ -10,8 +10,6 @@
 - **What if an image already holds a value outside its limits?** It opens, so that the value can be
   mended. A transfer of an unchanged definition and a revert keep that value as it is, but nothing
   works out a new value that is outside the limits.
-- **Should a `float32` that is on its limit follow into whole-number storage with the same limit?** Today
-  it may not. 0.1f is a little over 0.1, so it's left behind and listed, like any value past a limit.
 
 ## Rules that must always hold
 1. Every axis is strictly increasing, in physical units and after rounding.
@@ -28,7 +26,7 @@
 - A value halfway between two steps goes to the even stored number.
 - A resampled value that is within a millionth of a step of such a tie, or of a limit, counts as being
   on it, since the arithmetic isn't exact. So does one that is past a limit by no more than a trillionth
-  of the largest cell that it lies between. A value that is given or converted gets no such allowance.
+  of the largest cell that it lies between. A value that is given or converted gets neither allowance.
 - A value just outside a limit is refused, even if it would round to a step inside.
 - If a value's nearest step reads as past a limit, by however little, it gets the next step inside.
 - Limits may be wider than the storage. A value that the storage can't hold is then refused.
@@ -41,7 +39,8 @@
   tuned values of its own.
 - Reverting an axis resamples its tables. Reverting a table whose axis has moved resamples the
   reference's table onto the points that it has now.
-- An item follows in a transfer whole or not at all, and is never clamped to new limits.
+- An item follows in a transfer whole or not at all, and is never clamped to new limits. But the float
+  that is nearest to a new limit counts as that limit, so 0.1f follows into a limit of 0.1.
 - An axis whose number of points has changed keeps the new firmware's points.
 - A table follows only if its axes have the same names and units as before.
 - A limit or an offset of -0 is the same as 0.

@@ -134,6 +134,24 @@ pub inline fn Encoding.decode(self, word: u32) -> F64 {
   @scale.to_physical(@storage.number_in(word))
 }
 
+// Returns what to store for a value that was read with another encoding. The float that is nearest
+// to a limit stands for that limit, so 0.1f can follow into a limit of 0.1.
+pub fn Encoding.adopted(self, value: F64, from: Encoding) -> F64 {
+  claim never panics
+  claim terminates
+
+  // Only a float that would be refused is ever changed, and only to a limit that rounds to it.
+  claim identical(result, value)
+    or (from.storage is :float32
+      and not @allows(value)
+      and (identical(result, @min) or identical(result, @max))
+      and from.scale.to_physical(from.nearest(result)) == value)
+
+  if from.storage is not :float32 or @allows(value) or not value.is_finite() { return value }
+  limit = if value < @min { @min } else { @max }
+  if from.scale.to_physical(from.nearest(limit)) == value { limit } else { value }
+}
+
 // The share of a step that we put down to the rounding errors of resampling.
 const slack = 1e-6
 

@@ -272,6 +272,15 @@ pub fn Item.encode(self, values: [F64]) -> List<u8> fails Problem {
   bytes
 }
 
+// Returns what to store for values that were read from another item.
+pub fn Item.adopted(self, values: [F64], from: Item) -> List<F64> {
+  claim never panics
+  claim terminates
+  claim result.size == values.size
+
+  values.map(value => @encoding.adopted(value, from.encoding))
+}
+
 // Returns the bytes that would hold a table of these values, once it's read at other points.
 pub fn Item.encode_resampled(self, values: [F64], from: Grid, to: Grid) -> List<u8> fails Problem {
   claim if succeeds { @is_within_limits(result) }

@@ -134,9 +134,10 @@ fn convert(source: Image, tuned: Item, target: Image, item: Item) -> Carried fai
 
   if item.definition.shape != tuned.definition.shape { fail Obstacle.different_shape }
   if item.definition.unit != tuned.definition.unit { fail Obstacle.different_unit }
-  carried = converted(item, tuned.values(source.bytes_of(tuned)))
+  values = tuned.values(source.bytes_of(tuned))
+  carried = converted(tuned, item, values)
   if item.is_axis() {
-    proof increases_as_stored(item, carried.bytes, tuned.values(source.bytes_of(tuned)))
+    proof increases_as_stored(item, carried.bytes, item.adopted(values, tuned))
     item.check_increasing(carried.bytes) catch problem { fail Obstacle.refused(problem) }
   }
 
@@ -214,7 +215,7 @@ fn convert_table(source: Image, tuned: Item, target: Image, item: Item, grid: Gr
 
   prove identical(tuned_grid, pair.tuned_grid) and identical(values[..], pair.tuned_values)
   if grid != tuned_grid {
-    bytes = item.encode_resampled(values, tuned_grid, grid) catch problem {
+    bytes = item.encode_resampled(item.adopted(values, tuned), tuned_grid, grid) catch problem {
       fail Obstacle.refused(problem)
     }
 
@@ -222,7 +223,7 @@ fn convert_table(source: Image, tuned: Item, target: Image, item: Item, grid: Gr
   } else if item.is_defined_like(tuned) {
     copied(source, tuned, item)
   } else {
-    converted(item, values)
+    converted(tuned, item, values)
   }
 }
 
@@ -264,16 +265,16 @@ fn copied(source: Image, tuned: Item, item: Item) -> Carried {
   Carried { bytes, outcome: :copied }
 }
 
-fn converted(item: Item, values: [F64]) -> Carried fails Obstacle {
-  claim succeeds == item.can_hold(values)
+fn converted(tuned: Item, item: Item, values: [F64]) -> Carried fails Obstacle {
+  claim succeeds == item.can_hold(item.adopted(values, tuned))
   claim if fails obstacle { obstacle is :refused(_) }
-  claim if succeeds { item.holds(result.bytes, values) }
+  claim if succeeds { item.holds(result.bytes, item.adopted(values, tuned)) }
   claim if succeeds {
     result.outcome is :converted(rounding)
       and is_largest_change(rounding, values, item.values(result.bytes))
   }
 
-  bytes = item.encode(values) catch problem { fail Obstacle.refused(problem) }
+  bytes = item.encode(item.adopted(values, tuned)) catch problem { fail Obstacle.refused(problem) }
   var rounding = 0.0
   for index, stored in item.values(bytes) {
     rounding = max(rounding, (stored - values[index]).abs())

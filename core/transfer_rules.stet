@@ -160,6 +160,9 @@ spec fn is_same_quantity(source: Image, tuned_axis: Id?, target: Image, axis: Id
   }
 }
 
+// The tuned values, with each float that stands for one of the new limits replaced by that limit.
+spec fn Pair.wanted_values(self) -> [F64] { @item.adopted(@tuned_values, @tuned) }
+
 // Whether these bytes have the tuned values, in the way that the outcome says.
 pub spec fn Pair.has_followed(self, outcome: Outcome, grid: Grid, bytes: [u8]) -> Bool {
   opaque
@@ -170,10 +173,10 @@ pub spec fn Pair.has_followed(self, outcome: Outcome, grid: Grid, bytes: [u8]) -
       and @item.has_words_of(bytes, @tuned, @tuned_bytes)
     :converted(rounding) => @has_same_points(grid)
       and not @must_copy(grid)
-      and @item.holds(bytes, @tuned_values)
+      and @item.holds(bytes, @wanted_values())
       and is_largest_change(rounding, @tuned_values, @item.values(bytes))
     :resampled =>
-      not @has_same_points(grid) and @item.resamples_to(@tuned_values, @tuned_grid, grid, bytes)
+      not @has_same_points(grid) and @item.resamples_to(@wanted_values(), @tuned_grid, grid, bytes)
     :added | :left_behind(_) => false
   }
 }
@@ -195,7 +198,7 @@ pub spec fn Pair.must_copy(self, grid: Grid) -> Bool {
 
 // Whether one of the tuned values has no word, or an axis's words wouldn't increase.
 pub spec fn Pair.cannot_store(self, grid: Grid) -> Bool {
-  values = @tuned_values
+  values = @wanted_values()
   if not @has_same_points(grid) { return @item.resamples_to(values, @tuned_grid, grid, none) }
   not @item.can_hold(values) or (@item.is_axis() and not would_increase(@item.encoding, values))
 }

@@ -4,7 +4,7 @@ import calibration { Definition, Layout, Problem, Tune }
 import random { Rng }
 import ./plain { Firmware, pick, random_firmware }
 import ./realistic { realistic_firmware, typical_value }
-import ./steps { bits_at, limits, number_at, reading, rough_step, step_for }
+import ./steps { bits_at, limits, meant, number_at, reading, rough_step, step_for }
 
 // A value that a cell should get. Interpolation isn't exact, so it's known to be in a tiny range.
 // Both ends nearly always give the same step, except near 0 in a float.
@@ -25,7 +25,7 @@ pub fn Wanted.may_be_refused(self, item: Definition) -> Bool {
 
 // Returns what the controller would look up in a table.
 pub fn looked_up(firmware: Firmware, table: Definition, inputs: [F64], into: Definition) -> Wanted {
-  cells = firmware.weighted_cells(table, inputs)
+  cells = firmware.weighted_cells(table, inputs).map(cell => (cell.0, meant(cell.1, table, into)))
   values = cells.map(cell => cell.1)
   if not values.all(value => value.is_finite()) { return exactly(F64.nan()) }
 

@@ -8,10 +8,16 @@ import ./model {
   expect_stored, looked_up, open, with_values,
 }
 import ./plain { Firmware }
-import ./steps { step_for }
+import ./steps { meant, step_for }
 
-// What has to become of an item, as long as its values fit.
-type Plan = add | leave(Obstacle) | copy_words | convert(List<F64>) | resample(List<Wanted>)
+// What has to become of an item, as long as its values fit. A conversion holds the values to store,
+// and then the values as they were read.
+type Plan =
+  | add
+  | leave(Obstacle)
+  | copy_words
+  | convert(List<F64>, List<F64>)
+  | resample(List<Wanted>)
 
 fn kind(item: Definition) -> Text {
   match item.shape {
@@ -42,7 +48,8 @@ fn plan_for(source: Firmware, planned: Firmware, item: Definition) -> Plan {
 
   is_same = Definition { ..item, address: earlier.address, shape: earlier.shape } == earlier
   if is_same and not is_turned { return :copy_words }
-  :convert(cells.map(at => source.value(earlier, turned(at, is_turned))))
+  readings = cells.map(at => source.value(earlier, turned(at, is_turned)))
+  :convert(readings.map(value => meant(value, earlier, item)), readings)
 }
 
 fn turned<T: Copy + Owned>(items: [T], is_turned: Bool) -> List<T> {
@@ -60,7 +67,7 @@ fn with_planned_axes(source: Firmware, factory: Firmware) -> Firmware {
       :copy_words => for point, word in earlier_words(source, axis) {
         planned.put(axis, [point], u32(word))
       }
-      :convert(values) => if with_values(planned, axis, factory.positions(axis), values)
+      :convert(values, _) => if with_values(planned, axis, factory.positions(axis), values)
           is some(next) {
         planned = next
       }
@@ -76,7 +83,7 @@ fn may_stay(plan: Plan, planned: Firmware, item: Definition) -> Bool {
   match plan {
     :add | :leave(_) => true
     :copy_words => false
-    :convert(values) => with_values(planned, item, planned.positions(item), values) is none
+    :convert(values, _) => with_values(planned, item, planned.positions(item), values) is none
     :resample(wanted) => wanted.any(cell => cell.may_be_refused(item))
   }
 }
@@ -84,7 +91,7 @@ fn may_stay(plan: Plan, planned: Firmware, item: Definition) -> Bool {
 fn expect_true_reason(obstacle: Obstacle, plan: Plan, after: Firmware, item: Definition) {
   match (obstacle, plan) {
     (:refused(problem), :resample(wanted)) => expect blames_cell(problem, after, item, wanted)
-    (:refused(problem), :convert(values)) => if problem.reason is :not_increasing(point) {
+    (:refused(problem), :convert(values, _)) => if problem.reason is :not_increasing(point) {
       expect problem.item == item.name and item.shape is :axis(_)
       (first, second) = (values[point - 1], values[point])
       expect step_for(item, first) is some(step) and step_for(item, second) == step
@@ -107,11 +114,11 @@ fn expect_true_outcome(
     (:added, :add) => expect_kept(factory, after, item)
     (:copied, :copy_words) => expect after.words(item) == earlier_words(source, item)
     (:resampled, :resample(wanted)) => expect_stored(after, item, wanted)
-    (:converted(rounding), :convert(values)) => {
+    (:converted(rounding), :convert(values, readings)) => {
       expect not may_stay(plan, after, item)
       expect_stored(after, item, values.map(exactly))
       stored = after.values(item)
-      expect List.filled_by(stored.size, at => (stored[at] - values[at]).abs()).max() == rounding
+      expect List.filled_by(stored.size, at => (stored[at] - readings[at]).abs()).max() == rounding
     }
     (:left_behind(obstacle), _) => {
       expect may_stay(plan, after, item)

@@ -83,6 +83,18 @@ pub fn limits(item: Definition) -> (F64, F64) {
   (min(item.min, ends[0]), max(item.max, ends[1]))
 }
 
+// Returns the limit of `into` that a float of `from` stands for, or else just the value.
+pub fn meant(value: F64, from: Definition, into: Definition) -> F64 {
+  if from.storage is not :float32 or not value.is_finite() { return value }
+  (low, high) = limits(into)
+  for limit in [low, high] {
+    is_nearest = reading(from, number_at(from, nearest_step(from, limit, 0.0))) == value
+    if is_nearest and value.clamp(low, high) == limit { return limit }
+  }
+
+  value
+}
+
 // Returns the step that a value has to be stored as, or none if it has to be refused. A value that
 // is within `slack` steps of a tie or a limit counts as being on it.
 pub fn step_for(item: Definition, value: F64, slack: F64 = 0.0) -> Int? {
