@@ -241,3 +241,13 @@ test "a float that was tuned to its limit follows into whole numbers with the sa
     == ["max_torque was converted, and rounded by up to 1.49e-9"]
   expect tune.working.get("max_torque") == 0.1
 }
+
+test "the report shows a tiny rounding, and doesn't call it 0" {
+  fine = Definition { ..steering.definitions()[0], factor: 1e-13, max: 1e-9 }
+  var source = steering.open([fine], [0; 3])
+  source.set("max_torque", 4e-13)
+
+  var tune = steering.open([Definition { ..fine, factor: 1e-12 }], [0; 3])
+  expect "{tune.transfer_from(source.working).entries[0]}"
+    == "max_torque was converted, and rounded by up to 4e-13"
+}
