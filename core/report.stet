@@ -52,13 +52,21 @@ pub Entry is Shown {
       :converted(rounding) => if rounding == 0.0 {
         "{@item} was converted exactly"
       } else {
-        "{@item} was converted, and rounded by up to {rounding.round_to(12)}"
+        "{@item} was converted, and rounded by up to {to_six_digits(rounding)}"
       }
       :resampled => "{@item} was resampled onto new points"
       :added => "{@item} is new"
       :left_behind(obstacle) => "{@item} could not follow, because {obstacle}"
     }
   }
+}
+
+// A rounding is a difference of two values, so 0.23 comes out as 0.23000000000000043.
+fn to_six_digits(number: F64) -> F64 {
+  (digits, exponent) = number.decimal_digits() else return number
+  extra = max(0, "{digits.abs()}".size - 6)
+  unit = 10.pow(extra)
+  F64.from_decimal((digits + unit / 2).floor_div(unit), exponent + extra)
 }
 
 pub Obstacle is Shown {

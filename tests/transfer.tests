@@ -238,7 +238,7 @@ test "a float that was tuned to its limit follows into whole numbers with the sa
 
   var tune = steering.open([fixed], [0; 3])
   expect tune.transfer_from(source.working).entries.map(entry => "{entry}")
-    == ["max_torque was converted, and rounded by up to 1.49e-9"]
+    == ["max_torque was converted, and rounded by up to 1.49012e-9"]
   expect tune.working.get("max_torque") == 0.1
 }
 
