@@ -66,8 +66,15 @@ internal fn Image.grid(self, item: Item) -> Grid {
   require @has_axes_of(item)
   claim never panics
   claim terminates
+  claim @are_points_of(item.row_axis, result.rows)
+    and @are_points_of(item.column_axis, result.columns)
 
   item.grid(axis => @item(axis).values(@bytes_of(@item(axis))))
+}
+
+spec fn Image.are_points_of(self, axis: Id?, points: [F64]) -> Bool {
+  id = axis else return points.size == 1
+  @layout.items.get(id) is some(item) and identical(points, item.values(@bytes_of(item))[..])
 }
 
 // Returns the bytes that an item would have if its axes had these points.
@@ -186,14 +193,14 @@ internal spec fn is_in_order(patches: [Patch]) -> Bool {
 }
 
 // Whether this image came from `before` by an edit of one item. If that's an axis, every table that
-// uses it has followed. No other byte has changed.
+// uses it has its earlier values, read at the points that it has now. No other byte has changed.
 internal spec fn Image.is_edit_of(self, before: Image, id: Id) -> Bool {
   identical(@layout, before.layout)
     and @bytes.size == before.bytes.size
     and id < @layout.items.size
     and (every item in @layout.items {
       if @item(id).is_axis() and item.uses_axis(id) {
-        before.follows(item, @bytes_of(item), id, @bytes_of(@item(id)))
+        before.gives(item, @grid(item), @bytes_of(item))
       }
     })
     and every offset in 0..@bytes.size {
