@@ -42,6 +42,11 @@ spec fn is_linked(item: Item, ids: Map<Text, Id>) -> Bool {
   }
 }
 
+spec fn is_in_place(item: Item, description: Description) -> Bool {
+  Int(description.base_address) + item.start == Int(item.definition.address)
+    and item.packing == packing_of(item.definition.storage, description.byte_order)
+}
+
 // The claims about edits find axes and their tables by these two calls, just as the code does.
 pub proof fn tables_use_the_axes_that_they_name(layout: Layout, item_id: Id, axis_id: Id) {
   require item_id < layout.items.size, axis_id < layout.items.size
@@ -82,6 +87,15 @@ pub InvalidDescription is Shown {
 }
 
 pub fn Layout.new(description: Description) -> Layout fails InvalidDescription {
+  // Each definition gets an item, at its own address and in the description's byte order.
+  claim if succeeds {
+    result.items.size == description.items.size
+      and (every definition in description.items {
+        any item in result.items { identical(item.definition, definition) }
+      })
+      and every item in result.items { is_in_place(item, description) }
+  }
+
   var definitions = copy description.items
   definitions.sort_by_int(definition => Int(definition.address))
   ids = ids_by_name(definitions)
@@ -93,6 +107,7 @@ pub fn Layout.new(description: Description) -> Layout fails InvalidDescription {
       identical(item.definition, definitions[done])
         and is_linked(item, ids)
         and is_as_defined(item, definitions)
+        and is_in_place(item, description)
     }
 
     item = place(definition, description, definitions, ids)

@@ -17,7 +17,9 @@ pub type Tune { pub readonly working: Image, pub readonly reference: Image }
 // an item goes past their end, or if an axis in them isn't strictly increasing.
 pub fn Tune.new(take layout: Layout, take bytes: List<u8>) -> Tune fails Problem {
   claim if succeeds {
-    result.working.bytes == bytes and result.reference.bytes == bytes
+    result.working.bytes == bytes
+      and result.reference.bytes == bytes
+      and identical(result.working.layout.items, layout.items)
   }
 
   opened = image.open(layout, bytes)
