@@ -26,6 +26,19 @@ pub fn open(take layout: Layout, take bytes: List<u8>) -> Image fails Problem {
 // Returns one physical value. `at` is [] for a constant, [point] for an axis or a curve, and
 // [row, column] for a map.
 pub fn Image.get(self, name: Str, at: [Int] = []) -> F64 fails Problem {
+  claim if @layout.find(name) is some(id) {
+    item = @item(id)
+    if item.cell_at(at) succeeds {
+      item.cell_at(at) returns (row, column)
+        and succeeds
+        and identical(result, item.value(@bytes_of(item), row, column))
+    } else {
+      fails
+    }
+  } else {
+    fails
+  }
+
   item = @item(@id_of(name))
   (row, column) = item.cell_at(at)
   item.value(@bytes_of(item), row, column)
@@ -33,6 +46,12 @@ pub fn Image.get(self, name: Str, at: [Int] = []) -> F64 fails Problem {
 
 // Returns all of an item's physical values. A map's go row by row, whichever order memory has.
 pub fn Image.values(self, name: Str) -> List<F64> fails Problem {
+  claim if @layout.find(name) is some(id) {
+    succeeds and identical(result, @item(id).values(@bytes_of(@item(id))))
+  } else {
+    fails
+  }
+
   item = @item(@id_of(name))
   item.values(@bytes_of(item))
 }
