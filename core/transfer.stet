@@ -8,8 +8,9 @@ import ./problem { Problem }
 import ./report { Entry, Obstacle, Outcome, Report }
 import ./resample { Grid, transpose }
 import ./transfer_rules {
-  has_same_axes, is_largest_change, is_same_definition, is_true_outcome, is_true_report,
-  keeps_if_unchanged, lists_removed, pair_of, rounded, would_increase,
+  has_same_axes, is_largest_change, is_only_moved, keeps_other_bytes, is_same_definition,
+  is_true_outcome, is_true_report, keeps_if_unchanged, lists_removed, pair_of, rounded,
+  would_increase,
 }
 
 // The bytes that an item of the new firmware gets, and where they came from.
@@ -18,7 +19,11 @@ type Carried { bytes: List<u8>, outcome: Outcome }
 // Every item is worked out before anything is written, so a failure changes nothing.
 pub fn transfer(source: Image, edit target: Image) -> Report fails Problem {
   claim if fails { identical(target, old target) }
-  claim identical(target.layout, old target.layout)
+  claim if fails {
+    any item in target.layout.items { item.is_table() and not is_only_moved(source, target, item) }
+  }
+
+  claim identical(target.layout, old target.layout) and keeps_other_bytes(old target, target)
   claim if succeeds {
     every item in target.layout.items {
       keeps_if_unchanged(source, old target, item, target.bytes_of(item))
@@ -85,6 +90,10 @@ fn removed(source: Image, target: Image) -> List<Entry> {
 
 fn carry(source: Image, target: Image, id: Id) -> Carried fails Problem {
   proved require id < target.layout.items.size
+  claim if fails {
+    target.item(id).is_table() and not is_only_moved(source, target, target.item(id))
+  }
+
   claim if succeeds { target.accepts(id, result.bytes) }
   claim if succeeds {
     keeps_if_unchanged(source, target, target.item(id), result.bytes)
@@ -147,6 +156,7 @@ fn convert(source: Image, tuned: Item, target: Image, item: Item) -> Carried fai
 // Fails if the table gets no tuned values, and its own can't follow its axes either.
 fn carry_table(source: Image, target: Image, item: Item) -> Carried fails Problem {
   proved require target.has(item) and item.is_table()
+  claim if fails { not is_only_moved(source, target, item) }
   claim if succeeds { result.bytes.size == item.end - item.start }
   claim if succeeds { keeps_if_unchanged(source, target, item, result.bytes) }
   claim if succeeds and carried_grid(source, target, item) returns grid {

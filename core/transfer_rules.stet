@@ -33,11 +33,24 @@ pub spec fn has_same_axes(source: Image, target: Image, shape: Shape) -> Bool {
   }
 }
 
+// Whether the old firmware has this item too, with the same definitions for it and for its axes.
+pub spec fn is_only_moved(source: Image, target: Image, item: Item) -> Bool {
+  source.layout.find(item.name()) is some(id)
+    and is_same_definition(source.item(id).definition, item.definition)
+    and has_same_axes(source, target, item.definition.shape)
+}
+
+// Whether every byte that belongs to no item, such as the firmware's code, is as it was.
+pub spec fn keeps_other_bytes(before: Image, after: Image) -> Bool {
+  after.bytes.size == before.bytes.size and every offset in 0..after.bytes.size {
+    after.bytes[offset] == before.bytes[offset]
+      or any item in before.layout.items { item.covers(offset) }
+  }
+}
+
 // Whether these bytes have the source's exact words, if the item and its axes are unchanged.
 pub spec fn keeps_if_unchanged(source: Image, target: Image, item: Item, bytes: [u8]) -> Bool {
-  if source.layout.find(item.name()) is some(id)
-      and is_same_definition(source.item(id).definition, item.definition)
-      and has_same_axes(source, target, item.definition.shape) {
+  if is_only_moved(source, target, item) and source.layout.find(item.name()) is some(id) {
     item.has_words_of(bytes, source.item(id), source.bytes_of(source.item(id)))
   }
 }

@@ -5,7 +5,9 @@ import ./layout { Layout }
 import ./problem { Problem }
 import ./report { Report }
 import ./transfer { transfer }
-import ./transfer_rules { is_accounted_for, is_true_report, keeps_if_unchanged }
+import ./transfer_rules {
+  is_accounted_for, is_only_moved, is_true_report, keeps_if_unchanged, keeps_other_bytes,
+}
 
 // A tuning session. Edits go to the working image, and the reference image is there to compare it
 // with and to go back to.
@@ -122,6 +124,15 @@ pub fn Tune.keep_as_reference(edit self) {
 // a tuned axis but holds a value outside its limits. Mend that value, and try again.
 pub fn Tune.transfer_from(edit self, source: Image) -> Report fails Problem {
   claim if fails { identical(self, old self) }
+  claim keeps_other_bytes(old @working, @working)
+
+  // Firmware whose tables were only rearranged is never refused.
+  claim if fails {
+    any item in @working.layout.items {
+      item.is_table() and not is_only_moved(source, @working, item)
+    }
+  }
+
   claim if succeeds {
     every item in @working.layout.items {
       keeps_if_unchanged(source, old @working, item, @working.bytes_of(item))
