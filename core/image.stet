@@ -121,6 +121,7 @@ internal spec fn Image.gives(self, item: Item, grid: Grid, bytes: [u8]) -> Bool 
 internal fn Image.set(edit self, id: Id, at: [Int], value: F64) fails Problem {
   claim if fails { identical(self, old self) } else { @is_edit_of(old self, id) }
   claim if succeeds { @has_set(old self, id, at, value) }
+  claim if fails { (old self).cannot_set(id, at, value) }
 
   item = @layout.items[id]
   (row, column) = item.cell_at(at)
@@ -235,6 +236,18 @@ internal spec fn Image.has_set(self, before: Image, id: Id, at: [Int], value: F6
   item = @item(id)
   item.cell_at(at) returns (row, column)
     and item.is_set(@bytes_of(item), before.bytes_of(item), row, column, value)
+}
+
+// Whether the position is wrong, the value has no word, or an axis can't take the new point.
+internal spec fn Image.cannot_set(self, id: Id, at: [Int], value: F64) -> Bool {
+  item = @item(id)
+  item.cell_at(at) fails
+    or item.encoding.encode(value) is none
+    or (item.cell_at(at) returns (row, column) and any bytes: List<u8> {
+      bytes.size == item.end - item.start
+        and item.is_set(bytes, @bytes_of(item), row, column, value)
+        and not @can_take(id, bytes)
+    })
 }
 
 // Whether a table's new bytes are this image's table, resampled for an axis's new bytes.

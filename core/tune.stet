@@ -44,6 +44,8 @@ pub fn Tune.set(edit self, name: Str, value: F64, at: [Int] = []) fails Problem 
     succeeds == (item.cell_at(at) succeeds and item.encoding.encode(value) is not none)
   }
 
+  claim if fails and @working.layout.find(name) is some(id) { @working.cannot_set(id, at, value) }
+
   @working.set(@working.id_of(name), at, value)
 }
 
@@ -97,6 +99,17 @@ pub fn Tune.revert(edit self, name: Str) fails Problem {
       (fails and item.is_axis())
         or (succeeds and @working.bytes_of(item) == @reference.bytes_of(item))
     }
+  }
+
+  // It's refused only if a table can't be resampled.
+  claim if @working.layout.find(name) is some(id) {
+    item = @working.item(id)
+    succeeds
+      == if item.is_table() {
+        @reference.resampled(item, (old @working).grid(item)) succeeds
+      } else {
+        (old @working).can_take(id, @reference.bytes_of(item))
+      }
   }
 
   id = @working.id_of(name)
