@@ -4,12 +4,20 @@
 - **Is a table's definition "unchanged" when the definition of one of its axes has changed?** We say
   no. Its exact values would then sit at other points than the ones they were tuned for, and the car
   would steer differently with no warning. So such a table is resampled, and the report says so. If
-  the axis still gets the same points, the table still gets the same values.
+  the axis still gets the same points, the table still gets the same values. But they have to be exactly
+  the same: if an axis in tenths becomes a `float32`, its tables are resampled, and a float cell of 0 can
+  become 4e-8. The alternative is the spec's own words: copy the table, wherever its points are.
 - **What if the new firmware has a different default for an item that nobody tuned?** The spec says
   that unchanged definitions keep their values, so the old value wins.
 - **What if an image already holds a value outside its limits?** It opens, so that the value can be
   mended. A transfer of an unchanged definition and a revert keep that value as it is, but nothing
-  works out a new value that is outside the limits.
+  works out a new value that is outside the limits. So one such cell in a new table, such as erased
+  flash, makes the whole transfer fail if the table's axis was tuned. It could be listed instead.
+- **Is an edit out of range if it's within a float's rounding of the limit?** We say no, so that a value
+  that was read can be written back. With a limit of 0.1, a `float32` accepts 0.100000001 and stores 0.1f.
+- **Should a whole number that reads a hair past its limit count as on it?** We say no. With a factor of
+  8.3 / 255 and an offset of -5, the step 255 reads as 3.3000000000000007. Under a limit of 3.3, that
+  value is stored as 254, and moving an axis turns a 255 into 254. A slightly wider limit avoids it.
 
 ## Rules that must always hold
 1. Every axis is strictly increasing, in physical units and after rounding.

@@ -84,23 +84,27 @@ Of images and edits:
   values within the limits. `set` leaves the item's other cells alone. For whole-number storage, the
   limits are exactly the description's.
 - An edit of a constant or a table is accepted if its position and count are right and a step was found
-  for each value. So is `set_values` on an axis, if the stored points increase and its tables can follow.
-- When `set`, `set_values` or `revert` changes an axis, every table that names it is replaced by its
-  resampled version, which has either the same bytes or only values within the limits. No byte changes
-  outside the edited item and those tables.
-- A revert gives a constant or an axis the reference's exact bytes, and is never refused for a constant.
-  It gives a table those bytes too if its points are the reference's, and otherwise their resampled
-  version. `revert_all` and `keep_as_reference` copy the whole image, and `changed` has an item's name
-  just if its bytes differ.
+  for each value. So is an edit of an axis, if the stored points increase and its tables can follow.
+- When `set`, `set_values` or `revert` changes an axis, every table that names it is resampled from the
+  points that its axes had to the points that they now have. It gets either the same bytes or only values
+  within the limits. No byte changes outside the edited item and those tables.
+- A revert gives a constant or an axis the reference's exact bytes. It gives a table those bytes too if
+  its points are the reference's, and otherwise their resampled version. An item's revert is refused
+  only if a table can't be resampled. `revert_all` and `keep_as_reference` copy the whole image, and
+  `changed` has an item's name just if its bytes differ.
+- `get` and `values` read the same cells that edits store, and refuse only a wrong name or position.
 - Only `keep_as_reference` changes the reference image.
-- The items of a layout never overlap, each name finds its own item, and each item has as many rows and
-  columns as its definition gives.
+- A layout has an item for each definition, at its address, and with as many rows and columns as it
+  gives. Items never overlap, and each name finds its own item.
+- A transfer changes no byte that is outside the items. It's never refused if each table of the new
+  firmware is defined as it was, and so are its axes.
 
 Of a call of `transfer_from` that succeeds (core/transfer_rules.stet has the rules in full):
 - An item keeps its exact stored values if its definition and those of its axes are equal in the two
   descriptions, apart from addresses and orders. So does an unchanged table whose axes were redefined,
   if they keep their names and units and get the same points.
-- Each item of the old firmware either has its values in the new image, or is in `left_behind()`.
+- Each item of the old firmware either has its values in the new image, or is in `left_behind()`. A float
+  that is just past a new limit may count as that limit, but only if the limit rounds to it.
 - The report has an entry for each item of either firmware, and each outcome is true of the bytes and
   the axis points that its item ends up with. `converted` gives the largest rounding of any cell, and a
   table that follows is `resampled` just if its points have changed.
@@ -112,16 +116,17 @@ The claims call the code that reads and resamples values, and say nothing about 
 
 ## What's only tested
 
-- The arithmetic: scales, a float's widened limits, finding the nearest step and breaking a tie, which
-  bytes a row and column lead to, fetching a table's axis points, and the values that resampling gives.
+- The arithmetic: scales, a float's widened limits, finding the nearest step and breaking a tie, which of
+  an item's bytes a row and column lead to and in what order, and the values that resampling gives.
   Resampling is done in F64, so its errors can still decide a tie between 32-bit numbers in the billions.
-- That `set` on an axis, and a revert of an axis or a table, are accepted when they should be.
-- That a transfer fails only when one of the new firmware's own tables can't follow its axes.
+- That a sound description and a sound image are accepted.
+- That a transfer with new or redefined tables fails only when one of them can't follow its axes.
 - Which item and cell a refusal names, the wording of messages, and the reading of JSON.
 
 Besides examples, the tests make random edits, reverts and transfers on random firmware, with decimal
 factors, limits between steps, numbers of every size and values outside their limits. A separate model
 says which calls have to be accepted, which step each cell has to get, and what the report has to say.
+Other tests draw floats with offsets, and tunes that land exactly on a new limit.
 Indexes and integer arithmetic that aren't proved are checked at run time.
 
 ## Speed
