@@ -18,6 +18,8 @@
 - **Should a whole number that reads a hair past its limit count as on it?** We say no. With a factor of
   8.3 / 255 and an offset of -5, the step 255 reads as 3.3000000000000007. Under a limit of 3.3, that
   value is stored as 254, and moving an axis turns a 255 into 254. A slightly wider limit avoids it.
+- **Does it matter which way a resampled tie goes?** With 32-bit numbers of many millions, the errors of
+  resampling can send it to the odd number. Both are equally near, so we don't pay for exact arithmetic.
 
 ## Rules that must always hold
 1. Every axis is strictly increasing, in physical units and after rounding.

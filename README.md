@@ -118,7 +118,7 @@ The claims call the code that reads and resamples values, and say nothing about 
 
 - The arithmetic: scales, a float's widened limits, finding the nearest step and breaking a tie, which of
   an item's bytes a row and column lead to and in what order, and the values that resampling gives.
-  Resampling is done in F64, so its errors can still decide a tie between 32-bit numbers in the billions.
+  Resampling is done in F64, so its errors can still decide a tie between two large 32-bit numbers.
 - That a sound description and a sound image are accepted.
 - That a transfer with new or redefined tables fails only when one of them can't follow its axes.
 - Which item and cell a refusal names, the wording of messages, and the reading of JSON.
