@@ -12,7 +12,8 @@ pub fn writes_for(item: Item, held: [u8], wanted: [u8], max_write: Int) -> List<
   require held.size == wanted.size == item.end - item.start, max_write >= item.packing.width
 
   width = item.packing.width
-  changed_spans(item, held, wanted, max_write / width).map(span => Write {
+  spans = changed_spans(item, held, wanted, max_write / width)
+  in_safe_order(item, held, wanted, spans).map(span => Write {
     address: Address(u32(Int(item.definition.address) + span.start * width)),
     bytes: wanted[span.start * width..span.end * width],
   })
@@ -31,4 +32,20 @@ fn changed_spans(item: Item, held: [u8], wanted: [u8], max_values: Int) -> List<
   }
 
   spans
+}
+
+// A span that has to wait goes after the one above it, and every other span goes before that one.
+// That's safe both ways, since a point that has to be passed moves up, away from the span below it.
+fn in_safe_order(item: Item, held: [u8], wanted: [u8], spans: [Span]) -> List<Span> {
+  ready = spans.filter(span => not has_to_wait(item, held, wanted, span))
+  waiting = spans.filter(span => has_to_wait(item, held, wanted, span))
+  ready + waiting.reversed()
+}
+
+// Whether a span of an axis would reach or pass the next point, as the car has it. Physical values
+// are compared, since the stored numbers may be signed or floats, and the factor may be negative.
+fn has_to_wait(item: Item, held: [u8], wanted: [u8], span: Span) -> Bool {
+  item.is_axis()
+    and span.end < item.columns
+    and item.value(wanted, 0, span.end - 1) >= item.value(held, 0, span.end)
 }

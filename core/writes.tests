@@ -38,3 +38,37 @@ test "floats are compared by their bytes" {
   expect writes(curve(:float32, 2), nan + [0, 0, 0, 0], nan + [0, 0, 0, 0x80], 8)
     == ["104: [0, 0, 0, 128]"]
 }
+
+fn axis(points: u32) -> List<Definition> { [define("axis", 100, :axis(points), :uint8)] }
+
+test "a point waits for the one that it would reach or pass" {
+  expect writes(axis(3), [10, 20, 30], [20, 35, 40], 1) == ["102: [40]", "101: [35]", "100: [20]"]
+  expect writes(axis(3), [20, 35, 40], [10, 20, 30], 1) == ["100: [10]", "101: [20]", "102: [30]"]
+}
+
+test "a table's writes go in order of address, however its values move" {
+  expect writes(curve(:uint8, 2), [10, 20], [30, 40], 1) == ["100: [30]", "101: [40]"]
+}
+
+// Returns the positions of the bits that are set, which are increasing.
+fn points_in(bits: Int) -> List<u8> {
+  List.filled_by(7, point => u8(point)).filter(point => ((bits >> point) & 1) == 1)
+}
+
+test "every small axis increases after each write on its way to every other" {
+  (count, max_write) = (each(1..7), each(1..4))
+  axes = List.filled_by(1 << 7, points_in).filter(points => points.size == count)
+  item =
+    Layout(Description { base_address: 100, byte_order: :little, items: axis(u32(count)) }).items[0]
+  for held in axes {
+    for wanted in axes {
+      var car = copy held
+      for write in writes_for(item, held, wanted, max_write) {
+        for index, byte in write.bytes { car[Int(write.address) - 100 + index] = byte }
+        expect every point in 1..count { car[point - 1] < car[point] }
+      }
+
+      expect car == wanted
+    }
+  }
+}
