@@ -1,8 +1,10 @@
-// Edits a controller's constants and lookup tables in its memory image, in physical units, and
-// carries a tune over to rearranged firmware. README.md has an example.
+// Edits a controller's constants and lookup tables in its memory image, in physical units, plans
+// how to send a tune to the running car, and carries a tune over to rearranged firmware. README.md
+// has an example.
 
 pub module
 
+import ./core/batch
 import ./core/description
 import ./core/encoding
 import ./core/image
@@ -35,3 +37,7 @@ pub type Report = report.Report
 pub type Entry = report.Entry
 pub type Outcome = report.Outcome
 pub type Obstacle = report.Obstacle
+
+pub type Batch = batch.Batch
+pub type Write = batch.Write
+pub type Refusal = batch.Refusal

@@ -1,7 +1,9 @@
 // A controller's memory, together with the layout that gives it meaning.
 
+import ./batch { Batch, Refusal }
 import ./item { Id, Item }
 import ./layout { Layout }
+import ./plan { plan }
 import ./problem { Problem }
 import ./resample { Grid }
 
@@ -58,6 +60,13 @@ pub fn Image.values(self, name: Str) -> List<F64> fails Problem {
 
 // Returns [] for a constant, [points] for an axis or a curve, and [rows, columns] for a map.
 pub fn Image.shape(self, name: Str) -> List<Int> fails Problem { @item(@id_of(name)).shape() }
+
+// Returns the batches that bring a running car to this image. `car` is what it holds now, from the
+// base address on, and `max_write` is the most bytes that one write may carry. Batches can be sent
+// in any order, but the writes of each have to go in the order given.
+pub fn Image.plan_for(self, car: [u8], max_write: Int) -> List<Batch> fails Refusal {
+  plan(self, car, max_write)
+}
 
 internal fn Image.id_of(self, name: Str) -> Id fails Problem {
   @layout.find(name) else fail Problem { item: name, reason: :unknown_item }

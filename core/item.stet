@@ -166,7 +166,7 @@ pub inline fn Item.word_for(self, row: Int, column: Int, value: F64) -> u32 fail
   @encoding.encode(value) else fail @problem(:out_of_range(@out_of_range(row, column, value)))
 }
 
-fn Item.out_of_range(self, row: Int, column: Int, value: F64) -> OutOfRange {
+pub fn Item.out_of_range(self, row: Int, column: Int, value: F64) -> OutOfRange {
   at: List<Int> = match @definition.shape {
     :constant => []
     :axis(_) | :curve(_) => [column]
@@ -341,6 +341,14 @@ pub fn Item.check_increasing(self, bytes: [u8]) fails Problem {
   require bytes.size == @end - @start
   claim succeeds == @is_increasing(bytes)
 
+  if @find_not_increasing(bytes) is some(point) { fail @problem(:not_increasing(point)) }
+}
+
+// Returns the first point that isn't finite or isn't above the one before it.
+pub fn Item.find_not_increasing(self, bytes: [u8]) -> Int? {
+  require bytes.size == @end - @start
+  claim (result is none) == @is_increasing(bytes)
+
   var previous = -F64.infinity()
   for point in 0..@columns {
     invariant identical(
@@ -350,9 +358,11 @@ pub fn Item.check_increasing(self, bytes: [u8]) fails Problem {
     invariant every done in 1..point { @value(bytes, 0, done - 1) < @value(bytes, 0, done) }
 
     value = @value(bytes, 0, point)
-    if not (value.is_finite() and previous < value) { fail @problem(:not_increasing(point)) }
+    if not (value.is_finite() and previous < value) { return point }
     previous = value
   }
+
+  none
 }
 
 // An exact copy of an axis needs no check of its own.

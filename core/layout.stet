@@ -1,12 +1,16 @@
 // Checks a description, and works out where each item is in the image.
 
 import json
-import ./description { Definition, Description }
+import ./description { Address, Definition, Description }
 import ./encoding { Encoding, packing_of }
 import ./item { Count, Id, Item, address_space }
 
 // A description that has been checked. Its items are in order of address.
-pub type Layout { internal readonly items: List<Item>, ids: Map<Text, Id> }
+pub type Layout {
+  internal readonly base_address: Address,
+  internal readonly items: List<Item>,
+  ids: Map<Text, Id>,
+}
   // No two items share a byte.
   claim every later in 0..@items.size {
     every earlier in 0..later { @items[earlier].end <= @items[later].start }
@@ -118,7 +122,7 @@ pub fn Layout.new(description: Description) -> Layout fails InvalidDescription {
     items.push(item)
   }
 
-  Layout { items, ids }
+  Layout { base_address: description.base_address, items, ids }
 }
 
 // Unknown names are refused, since a misspelled "factor" would silently give a scale of 1.

@@ -1,0 +1,72 @@
+// Plans the writes that bring a running car to an image.
+
+import ./batch { Batch, Refusal }
+import ./image { Image }
+import ./item { Id, Item }
+import ./ties { tied_groups }
+import ./writes { writes_for }
+
+pub fn plan(image: Image, car: [u8], max_write: Int) -> List<Batch> fails Refusal {
+  if max_write < 1 { fail Refusal.write_size_below_one }
+  if car.size != image.bytes.size { fail Refusal.wrong_car_size(image.bytes.size) }
+  check_firmware(image, car)
+
+  var is_changed = List<Bool>()
+  for item in image.layout.items {
+    (held, wanted) = (car[item.start..item.end], image.bytes_of(item))
+    if held != wanted { check_change(item, held, wanted, max_write) }
+    is_changed.push(held != wanted)
+  }
+
+  tied_groups(image.layout.items, is_changed).map(ids => batch_of(image, car, ids, max_write))
+}
+
+// Compares the bytes before each item, and then those after the last.
+fn check_firmware(image: Image, car: [u8]) fails Refusal {
+  var start = 0
+  for item in image.layout.items {
+    check_gap(image, car, start, item.start)
+    start = item.end
+  }
+
+  check_gap(image, car, start, car.size)
+}
+
+fn check_gap(image: Image, car: [u8], start: Int, end: Int) fails Refusal {
+  for offset in start..end {
+    if car[offset] != image.bytes[offset] {
+      fail Refusal.other_firmware(Int(image.layout.base_address) + offset)
+    }
+  }
+}
+
+// An unchanged item needs no check. If it's an axis, it increases in the car as in the image.
+fn check_change(item: Item, held: [u8], wanted: [u8], max_write: Int) fails Refusal {
+  if item.is_axis() and item.find_not_increasing(held) is some(point) {
+    fail Refusal.car_axis_not_increasing(item.name(), point)
+  }
+
+  if item.packing.width > max_write { fail Refusal.value_too_wide(item.name()) }
+  for row in 0..item.rows {
+    for column in 0..item.columns {
+      if item.word(held, row, column) == item.word(wanted, row, column) { continue }
+      value = item.value(wanted, row, column)
+      if not item.encoding.allows(value) {
+        fail Refusal.outside_limits(item.name(), item.out_of_range(row, column, value))
+      }
+    }
+  }
+}
+
+fn batch_of(image: Image, car: [u8], ids: [Id], max_write: Int) -> Batch {
+  var batch = Batch { items: [], writes: [] }
+  for id in ids {
+    item = image.item(id)
+    batch.items.push(item.name())
+    batch.writes.append(
+      writes_for(item, car[item.start..item.end], image.bytes_of(item), max_write)
+    )
+  }
+
+  batch
+}
