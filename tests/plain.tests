@@ -7,7 +7,7 @@ import ./steps { reading }
 
 pub data Firmware { description: Description, bytes: List<u8> }
 
-fn width(item: Definition) -> Int {
+pub fn width(item: Definition) -> Int {
   match item.storage {
     :uint8 | :int8 => 1
     :uint16 | :int16 => 2

@@ -83,7 +83,7 @@ pub fn typical_value(edit rng: Rng, item: Definition) -> F64 {
   (item.min + (item.max - item.min) * share).clamp(item.min, item.max)
 }
 
-fn random_words(edit rng: Rng, item: Definition, count: Int) -> List<u32> {
+pub fn random_words(edit rng: Rng, item: Definition, count: Int) -> List<u32> {
   (first, last) = step_range(item)
   var steps = List<Int>()
   for _ in 0..count {
