@@ -16,8 +16,13 @@ pub fn tied_groups(items: [Item], is_changed: [Bool]) -> List<List<Id>> {
   }
 
   lowest = ties.labels(items.size)
-  changed = List.filled_by(items.size, id => Id(id)).filter(id => is_changed[id])
-  changed.group_by(id => lowest[id]).values()
+  var groups = List.filled(items.size, List<Id>())
+  for id in 0..items.size {
+    if is_changed[id] { groups[lowest[id]].push(id) }
+  }
+
+  groups.retain(group => not group.is_empty())
+  groups
 }
 
 // An item that hasn't changed is tied to nothing, so no chain of ties goes through it.
