@@ -4,6 +4,7 @@ import ./batch { Batch, Refusal }
 import ./item { Id, Item }
 import ./layout { Layout }
 import ./plan { plan }
+import ./plan_rules { can_plan }
 import ./problem { Problem }
 import ./resample { Grid }
 
@@ -65,6 +66,8 @@ pub fn Image.shape(self, name: Str) -> List<Int> fails Problem { @item(@id_of(na
 // base address on, and `max_write` is the most bytes that one write may carry. Batches can be sent
 // in any order, but the writes of each have to go in the order given.
 pub fn Image.plan_for(self, car: [u8], max_write: Int) -> List<Batch> fails Refusal {
+  claim succeeds == can_plan(self, car, max_write)
+
   plan(self, car, max_write)
 }
 

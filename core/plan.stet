@@ -3,10 +3,13 @@
 import ./batch { Batch, Refusal }
 import ./image { Image }
 import ./item { Id, Item }
+import ./plan_rules { can_change, can_plan, has_same_firmware, is_allowed_at }
 import ./ties { tied_groups }
 import ./writes { writes_for }
 
 pub fn plan(image: Image, car: [u8], max_write: Int) -> List<Batch> fails Refusal {
+  claim succeeds == can_plan(image, car, max_write)
+
   if max_write < 1 { fail Refusal.write_size_below_one }
   if car.size != image.bytes.size { fail Refusal.wrong_car_size(image.bytes.size) }
   check_firmware(image, car)
@@ -23,8 +26,16 @@ pub fn plan(image: Image, car: [u8], max_write: Int) -> List<Batch> fails Refusa
 
 // Compares the bytes before each item, and then those after the last.
 fn check_firmware(image: Image, car: [u8]) fails Refusal {
+  require car.size == image.bytes.size
+  claim succeeds == has_same_firmware(image, car)
+
   var start = 0
-  for item in image.layout.items {
+  for id, item in image.layout.items {
+    invariant start == if id == 0 { 0 } else { image.item(id - 1).end }
+    invariant every offset in 0..start {
+      car[offset] == image.bytes[offset] or any each in image.layout.items { each.covers(offset) }
+    }
+
     check_gap(image, car, start, item.start)
     start = item.end
   }
@@ -42,6 +53,9 @@ fn check_gap(image: Image, car: [u8], start: Int, end: Int) fails Refusal {
 
 // An unchanged item needs no check. If it's an axis, it increases in the car as in the image.
 fn check_change(item: Item, held: [u8], wanted: [u8], max_write: Int) fails Refusal {
+  require held.size == wanted.size == item.end - item.start
+  claim succeeds == can_change(item, held, wanted, max_write)
+
   if item.is_axis() and item.find_not_increasing(held) is some(point) {
     fail Refusal.car_axis_not_increasing(item.name(), point)
   }
@@ -52,6 +66,7 @@ fn check_change(item: Item, held: [u8], wanted: [u8], max_write: Int) fails Refu
       if item.word(held, row, column) == item.word(wanted, row, column) { continue }
       value = item.value(wanted, row, column)
       if not item.encoding.allows(value) {
+        prove not is_allowed_at(item, held, wanted, row, column)
         fail Refusal.outside_limits(item.name(), item.out_of_range(row, column, value))
       }
     }
