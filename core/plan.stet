@@ -74,6 +74,8 @@ fn check_change(item: Item, held: [u8], wanted: [u8], max_write: Int) fails Refu
 }
 
 fn batch_of(image: Image, car: [u8], ids: [Id], max_write: Int) -> Batch {
+  proved require can_plan(image, car, max_write)
+
   var batch = Batch { items: [], writes: [] }
   for id in ids {
     item = image.item(id)
