@@ -4,7 +4,7 @@ import ./batch { Batch, Refusal }
 import ./item { Id, Item }
 import ./layout { Layout }
 import ./plan { plan }
-import ./plan_rules { can_plan }
+import ./plan_rules { can_plan, is_sound_plan }
 import ./problem { Problem }
 import ./resample { Grid }
 
@@ -67,6 +67,7 @@ pub fn Image.shape(self, name: Str) -> List<Int> fails Problem { @item(@id_of(na
 // in any order, but the writes of each have to go in the order given.
 pub fn Image.plan_for(self, car: [u8], max_write: Int) -> List<Batch> fails Refusal {
   claim succeeds == can_plan(self, car, max_write)
+  claim if succeeds { is_sound_plan(self, car, max_write, result) }
 
   plan(self, car, max_write)
 }

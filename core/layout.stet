@@ -15,6 +15,9 @@ pub type Layout {
   claim every later in 0..@items.size {
     every earlier in 0..later { @items[earlier].end <= @items[later].start }
   }
+  claim every item in @items {
+    Int(@base_address) + item.start == Int(item.definition.address)
+  }
   // A name finds its own item, and a table is linked to the axes that it names.
   claim every id, item in @items { @ids.get(item.name()) == id and is_linked(item, @ids) }
   claim every name, id in @ids { id < @items.size and @items[id].name() == name }

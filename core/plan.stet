@@ -1,27 +1,51 @@
 // Plans the writes that bring a running car to an image.
 
-import ./batch { Batch, Refusal }
+part proofs/plan
+
+import ./batch { Batch, Refusal, Write }
 import ./image { Image }
 import ./item { Id, Item }
-import ./plan_rules { can_change, can_plan, has_same_firmware, is_allowed_at }
-import ./ties { tied_groups }
+import ./plan_rules {
+  can_change, can_plan, differs, has_same_firmware, is_allowed_at, is_in_an_item, is_sound_batch,
+  is_sound_plan, keeps_tables_whole, names, names_both_or_neither,
+}
+import ./ties { are_groups, has_both_or_neither, is_rising, keeps_whole, tied_groups }
+import ./write_rules {
+  covers_changes, is_safe_order, is_write_of, is_written, may_precede, misses, serves, spares,
+}
 import ./writes { writes_for }
 
 pub fn plan(image: Image, car: [u8], max_write: Int) -> List<Batch> fails Refusal {
   claim succeeds == can_plan(image, car, max_write)
+  claim if succeeds { is_sound_plan(image, car, max_write, result) }
 
   if max_write < 1 { fail Refusal.write_size_below_one }
   if car.size != image.bytes.size { fail Refusal.wrong_car_size(image.bytes.size) }
   check_firmware(image, car)
 
   var is_changed = List<Bool>()
-  for item in image.layout.items {
+  for id, item in image.layout.items {
+    invariant is_changed.size == id
+    invariant every done in 0..id { is_changed[done] == differs(image, car, image.item(done)) }
+
     (held, wanted) = (car[item.start..item.end], image.bytes_of(item))
     if held != wanted { check_change(item, held, wanted, max_write) }
     is_changed.push(held != wanted)
   }
 
-  tied_groups(image.layout.items, is_changed).map(ids => batch_of(image, car, ids, max_write))
+  groups = tied_groups(image.layout.items, is_changed)
+  var batches = List<Batch>()
+  for done, ids in groups {
+    invariant batches.size == done
+    invariant every index, batch in batches {
+      is_sound_batch(image, car, max_write, batch) and names_just(image, batch, groups[index])
+    }
+
+    batches.push(batch_of(image, car, ids, max_write))
+  }
+
+  proof groups_make_a_plan(image, car, max_write, is_changed, groups, batches)
+  batches
 }
 
 // Compares the bytes before each item, and then those after the last.
@@ -74,15 +98,23 @@ fn check_change(item: Item, held: [u8], wanted: [u8], max_write: Int) fails Refu
 }
 
 fn batch_of(image: Image, car: [u8], ids: [Id], max_write: Int) -> Batch {
-  proved require can_plan(image, car, max_write)
+  proved require can_plan(image, car, max_write), is_rising(ids)
+  claim is_sound_batch(image, car, max_write, result) and names_just(image, result, ids)
 
   var batch = Batch { items: [], writes: [] }
-  for id in ids {
+  for done, id in ids {
+    invariant is_sound_batch(image, car, max_write, batch)
+    invariant names_just(image, batch, ids[..done])
+
     item = image.item(id)
+    writes = writes_for(item, car[item.start..item.end], image.bytes_of(item), max_write)
+    spec before = batch
+    spec added = writes
     batch.items.push(item.name())
-    batch.writes.append(
-      writes_for(item, car[item.start..item.end], image.bytes_of(item), max_write)
-    )
+    batch.writes.append(writes)
+    proof adds_a_name(image, before, batch, id)
+    prove not names(before, item)
+    proof adds_an_item(image, car, max_write, before, batch, id, added)
   }
 
   batch

@@ -1,7 +1,9 @@
 // What a plan has to do, for claims to use. None of this calls the planner's own code.
 
+import ./batch { Batch, Write }
 import ./image { Image }
-import ./item { Item }
+import ./item { Id, Item }
+import ./write_rules { is_write_of, serves, spares }
 
 // Whether none of the reasons to refuse a plan applies.
 pub spec fn can_plan(image: Image, car: [u8], max_write: Int) -> Bool {
@@ -37,4 +39,74 @@ pub spec fn is_allowed_at(item: Item, held: [u8], wanted: [u8], row: Int, column
 
   item.word(held, row, column) == item.word(wanted, row, column)
     or item.encoding.allows(item.value(wanted, row, column))
+}
+
+// Whether each changed item is brought to the image by one batch, which also has whatever else has
+// changed of a table and its axes.
+pub spec fn is_sound_plan(image: Image, car: [u8], max_write: Int, plan: [Batch]) -> Bool {
+  opaque
+
+  car.size == image.bytes.size
+    and (every batch in plan { is_sound_batch(image, car, max_write, batch) })
+    and (every batch in plan { keeps_tables_whole(image, car, batch) })
+    and (every item in image.layout.items {
+      differs(image, car, item) == any batch in plan { names(batch, item) }
+    })
+    and every later in 0..plan.size {
+      every earlier in 0..later {
+        every item in image.layout.items {
+          not (names(plan[earlier], item) and names(plan[later], item))
+        }
+      }
+    }
+}
+
+pub spec fn names(batch: Batch, item: Item) -> Bool { batch.items.has(item.name()) }
+
+pub spec fn differs(image: Image, car: [u8], item: Item) -> Bool {
+  item.end <= car.size == image.bytes.size and car[item.start..item.end] != image.bytes_of(item)
+}
+
+// Whether a batch changes just the items that it names, with writes that the link can carry.
+pub spec fn is_sound_batch(image: Image, car: [u8], max_write: Int, batch: Batch) -> Bool {
+  opaque
+
+  car.size == image.bytes.size
+    and (every write in batch.writes {
+      write.bytes.size <= max_write and is_in_an_item(image, write)
+    })
+    and every item in image.layout.items {
+      if names(batch, item) {
+        serves(item, car[item.start..item.end], image.bytes_of(item), batch.writes)
+      } else {
+        spares(item, batch.writes)
+      }
+    }
+}
+
+pub spec fn is_in_an_item(image: Image, write: Write) -> Bool {
+  any item in image.layout.items { is_write_of(item, image.bytes_of(item), write) }
+}
+
+pub spec fn keeps_tables_whole(image: Image, car: [u8], batch: Batch) -> Bool {
+  opaque
+
+  every id, item in image.layout.items {
+    names_both_or_neither(image, car, batch, id, item.row_axis)
+      and names_both_or_neither(image, car, batch, id, item.column_axis)
+      and names_both_or_neither(image, car, batch, item.row_axis, item.column_axis)
+  }
+}
+
+pub spec fn names_both_or_neither(
+  image: Image,
+  car: [u8],
+  batch: Batch,
+  first: Id?,
+  second: Id?,
+) -> Bool {
+  (some(first_id), some(second_id)) = (first, second) else return true
+  a = image.layout.items.get(first_id) else return true
+  b = image.layout.items.get(second_id) else return true
+  if differs(image, car, a) and differs(image, car, b) { names(batch, a) == names(batch, b) }
 }

@@ -57,3 +57,22 @@ pub spec fn is_safe_order(item: Item, held: [u8], wanted: [u8], writes: [Write])
     }
   }
 }
+
+pub spec fn misses(item: Item, write: Write) -> Bool {
+  Int(write.address) + write.bytes.size <= Int(item.definition.address)
+    or Int(item.definition.address) + item.end - item.start <= Int(write.address)
+}
+
+pub spec fn spares(item: Item, writes: [Write]) -> Bool {
+  every write in writes { misses(item, write) }
+}
+
+// Whether these writes, some of which may be for other items, bring this one safely to the image.
+pub spec fn serves(item: Item, held: [u8], wanted: [u8], writes: [Write]) -> Bool {
+  opaque
+
+  held.size == wanted.size == item.end - item.start
+    and (every write in writes { is_write_of(item, wanted, write) or misses(item, write) })
+    and covers_changes(item, held, wanted, writes)
+    and is_safe_order(item, held, wanted, writes)
+}

@@ -1,0 +1,159 @@
+// The lemmas behind the claims in plan.stet.
+
+part of plan
+
+spec fn names_just(image: Image, batch: Batch, ids: [Id]) -> Bool {
+  every id, item in image.layout.items { names(batch, item) == ids.has(id) }
+}
+
+proof fn adds_a_name(image: Image, before: Batch, after: Batch, id: Id) {
+  require id < image.layout.items.size, after.items.size == before.items.size + 1
+  require after.items[..before.items.size] == before.items[..]
+  require after.items[before.items.size] == image.item(id).name()
+  claim every other, item in image.layout.items {
+    names(after, item) == (other == id or names(before, item))
+  }
+}
+
+proof fn adds_an_item(
+  image: Image,
+  car: [u8],
+  max_write: Int,
+  before: Batch,
+  after: Batch,
+  id: Id,
+  added: [Write],
+) {
+  require id < image.layout.items.size, car.size == image.bytes.size
+  require is_sound_batch(image, car, max_write, before), not names(before, image.item(id))
+  require after.writes == before.writes + added
+  require every other, item in image.layout.items {
+    names(after, item) == (other == id or names(before, item))
+  }
+
+  require every write in added {
+    is_write_of(image.item(id), image.bytes_of(image.item(id)), write)
+      and write.bytes.size <= max_write
+  }
+
+  require serves(
+    image.item(id),
+    car[image.item(id).start..image.item(id).end],
+    image.bytes_of(image.item(id)),
+    added,
+  )
+  claim is_sound_batch(image, car, max_write, after)
+
+  prove every write in added { is_in_an_item(image, write) }
+  prove every write in after.writes {
+    write.bytes.size <= max_write and is_in_an_item(image, write)
+  }
+
+  prove every other, item in image.layout.items {
+    if other != id { spares(item, added) }
+  } by {
+    prove item.end <= image.item(id).start or image.item(id).end <= item.start
+  }
+
+  prove every item in image.layout.items {
+    if names(after, item) {
+      serves(item, car[item.start..item.end], image.bytes_of(item), after.writes)
+    }
+  } by {
+    others_do_no_harm(
+      item,
+      car[item.start..item.end],
+      image.bytes_of(item),
+      before.writes,
+      added,
+      after.writes,
+    )
+  }
+
+  prove every item in image.layout.items {
+    if not names(after, item) { spares(item, after.writes) }
+  }
+}
+
+// An item's writes may have those of other items before or after them.
+proof fn others_do_no_harm(
+  item: Item,
+  held: [u8],
+  wanted: [u8],
+  first: [Write],
+  second: [Write],
+  both: [Write],
+) {
+  require both == first + second
+  require (serves(item, held, wanted, first) and spares(item, second))
+    or (spares(item, first) and serves(item, held, wanted, second))
+  claim serves(item, held, wanted, both)
+
+  prove every address: Int {
+    is_written(both, address) == (is_written(first, address) or is_written(second, address))
+  }
+
+  prove covers_changes(item, held, wanted, both)
+  prove every later in 0..both.size {
+    every earlier in 0..later { may_precede(item, held, wanted, both[earlier], both[later]) }
+  } by {
+    never_meet(item, held, wanted, both[earlier], both[later])
+    cases later < first.size
+    cases earlier < first.size
+  }
+}
+
+proof fn never_meet(item: Item, held: [u8], wanted: [u8], first: Write, second: Write) {
+  claim if misses(item, first) or misses(item, second) {
+    may_precede(item, held, wanted, first, second)
+  } by {
+    cases item.packing
+  }
+}
+
+proof fn groups_make_a_plan(
+  image: Image,
+  car: [u8],
+  max_write: Int,
+  is_changed: [Bool],
+  groups: [List<Id>],
+  batches: [Batch],
+) {
+  require car.size == image.bytes.size, is_changed.size == image.layout.items.size
+  require every id, item in image.layout.items { is_changed[id] == differs(image, car, item) }
+  require are_groups(groups, is_changed), batches.size == groups.size
+  require every group in groups {
+    every id, item in image.layout.items { keeps_whole(group, is_changed, id, item) }
+  }
+
+  require every index, batch in batches {
+    is_sound_batch(image, car, max_write, batch) and names_just(image, batch, groups[index])
+  }
+
+  claim is_sound_plan(image, car, max_write, batches)
+
+  prove every index, batch in batches { keeps_tables_whole(image, car, batch) } by {
+    group_keeps_tables_whole(image, car, is_changed, groups[index], batch)
+  }
+
+  prove every id, item in image.layout.items {
+    differs(image, car, item) == any batch in batches { names(batch, item) }
+  } by {
+    prove if groups.find_where(group => group.has(id)) is some(index) {
+      names(batches[index], item)
+    }
+  }
+}
+
+proof fn group_keeps_tables_whole(
+  image: Image,
+  car: [u8],
+  is_changed: [Bool],
+  group: [Id],
+  batch: Batch,
+) {
+  require is_changed.size == image.layout.items.size, names_just(image, batch, group)
+  require every id, item in image.layout.items { is_changed[id] == differs(image, car, item) }
+  require every id, item in image.layout.items { keeps_whole(group, is_changed, id, item) }
+  claim keeps_tables_whole(image, car, batch)
+}
