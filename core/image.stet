@@ -7,6 +7,10 @@ import ./plan { plan }
 import ./plan_rules { can_plan, is_sound_plan }
 import ./problem { Problem }
 import ./resample { Grid }
+import ./sending {
+  Progress, ends_at_the_image, has_taken, has_whole_tables, is_between_batches, is_finished,
+  is_safe, leaves_whole_tables, stays_safe,
+}
 
 pub type Image { pub readonly layout: Frozen<Layout>, pub readonly bytes: List<u8> }
   claim every item in @layout.items { item.end <= @bytes.size }
@@ -68,6 +72,37 @@ pub fn Image.shape(self, name: Str) -> List<Int> fails Problem { @item(@id_of(na
 pub fn Image.plan_for(self, car: [u8], max_write: Int) -> List<Batch> fails Refusal {
   claim succeeds == can_plan(self, car, max_write)
   claim if succeeds { is_sound_plan(self, car, max_write, result) }
+
+  // After all of the writes, the car holds exactly this image.
+  claim if succeeds {
+    every now: Progress {
+      if has_taken(self, car, result, now) and is_finished(result, now) { now.bytes == @bytes }
+    }
+  } by {
+    ends_at_the_image(self, car, max_write, result, now)
+  }
+
+  // After any write the car is safe, and there's a plan from there if the link drops.
+  claim if succeeds {
+    every now: Progress {
+      if has_taken(self, car, result, now) {
+        is_safe(self, car, now.bytes) and can_plan(self, now.bytes, max_write)
+      }
+    }
+  } by {
+    stays_safe(self, car, max_write, result, now)
+  }
+
+  // Whichever whole batches have been sent, no table is mixed with axes that it wasn't tuned for.
+  claim if succeeds {
+    every now: Progress {
+      if has_taken(self, car, result, now) and is_between_batches(result, now) {
+        has_whole_tables(self, car, now.bytes)
+      }
+    }
+  } by {
+    leaves_whole_tables(self, car, max_write, result, now)
+  }
 
   plan(self, car, max_write)
 }

@@ -1,0 +1,408 @@
+// The lemmas that lead from a sound plan to what the car holds.
+
+part of sending
+
+pub proof fn ends_at_the_image(
+  image: Image,
+  car: [u8],
+  max_write: Int,
+  plan: [Batch],
+  now: Progress,
+) {
+  require can_plan(image, car, max_write), is_sound_plan(image, car, max_write, plan)
+  require has_taken(image, car, plan, now), is_finished(plan, now)
+  claim now.bytes == image.bytes
+
+  keeps_firmware(image, car, max_write, plan, now)
+  prove every item in image.layout.items {
+    now.bytes[item.start..item.end] == image.bytes_of(item)
+  } by {
+    follows_its_batch(image, car, max_write, plan, now, item)
+  }
+
+  prove every offset, byte in now.bytes { byte == image.bytes[offset] }
+}
+
+pub proof fn stays_safe(image: Image, car: [u8], max_write: Int, plan: [Batch], now: Progress) {
+  require can_plan(image, car, max_write), is_sound_plan(image, car, max_write, plan)
+  require has_taken(image, car, plan, now)
+  claim is_safe(image, car, now.bytes) and can_plan(image, now.bytes, max_write)
+
+  keeps_firmware(image, car, max_write, plan, now)
+  prove every item in image.layout.items {
+    is_safe_item(
+      item,
+      car[item.start..item.end],
+      image.bytes_of(item),
+      now.bytes[item.start..item.end],
+    )
+  } by {
+    item_stays_safe(image, car, max_write, plan, now, item)
+  }
+
+  prove every item in image.layout.items {
+    if now.bytes[item.start..item.end] != image.bytes_of(item) {
+      can_change(item, now.bytes[item.start..item.end], image.bytes_of(item), max_write)
+    }
+  } by {
+    follows_its_batch(image, car, max_write, plan, now, item)
+    can_still_change(
+      item,
+      car[item.start..item.end],
+      image.bytes_of(item),
+      now.bytes[item.start..item.end],
+      max_write,
+    )
+  }
+}
+
+pub proof fn leaves_whole_tables(
+  image: Image,
+  car: [u8],
+  max_write: Int,
+  plan: [Batch],
+  now: Progress,
+) {
+  require is_sound_plan(image, car, max_write, plan)
+  require has_taken(image, car, plan, now), is_between_batches(plan, now)
+  claim has_whole_tables(image, car, now.bytes)
+
+  prove every id, item in image.layout.items {
+    is_as_in(car, image, now.bytes, id, item) or is_as_in(image.bytes, image, now.bytes, id, item)
+  } by {
+    prove image.has_axes_of(item)
+    move_together(image, car, max_write, plan, now, id, item.row_axis)
+    move_together(image, car, max_write, plan, now, id, item.column_axis)
+    move_together(image, car, max_write, plan, now, item.row_axis, item.column_axis)
+    move_together(image, car, max_write, plan, now, id, id)
+  }
+}
+
+proof fn move_together(
+  image: Image,
+  car: [u8],
+  max_write: Int,
+  plan: [Batch],
+  now: Progress,
+  first: Id?,
+  second: Id?,
+) {
+  require is_sound_plan(image, car, max_write, plan)
+  require has_taken(image, car, plan, now), is_between_batches(plan, now)
+  require max(first else -1, second else -1) < image.layout.items.size
+  require every batch in plan { names_both_or_neither(image, car, batch, first, second) }
+  claim (matches(car, image, now.bytes, first) and matches(car, image, now.bytes, second))
+    or (matches(image.bytes, image, now.bytes, first)
+      and matches(image.bytes, image, now.bytes, second))
+
+  if first is some(id) {
+    follows_its_batch(image, car, max_write, plan, now, image.item(id))
+  }
+
+  if second is some(id) {
+    follows_its_batch(image, car, max_write, plan, now, image.item(id))
+  }
+}
+
+spec fn is_one_of(item: Item, image: Image) -> Bool {
+  any each in image.layout.items { identical(each, item) }
+}
+
+// Whether an item has the image's bytes where the writes have gone, and the car's elsewhere.
+spec fn is_mixture(item: Item, held: [u8], wanted: [u8], taken: [Write], bytes: [u8]) -> Bool {
+  held.size == wanted.size == bytes.size == item.end - item.start and every offset, byte in bytes {
+    byte
+      == if is_written(taken, Int(item.definition.address) + offset) {
+        wanted[offset]
+      } else {
+        held[offset]
+      }
+  }
+}
+
+proof fn keeps_firmware(image: Image, car: [u8], max_write: Int, plan: [Batch], now: Progress) {
+  require has_same_firmware(image, car),
+    is_sound_plan(image, car, max_write, plan),
+    has_taken(image, car, plan, now)
+  claim has_same_firmware(image, now.bytes)
+
+  prove every batch in plan {
+    every write in batch.writes { is_in_an_item(image, write) }
+  }
+
+  prove every offset, byte in now.bytes {
+    byte == car[offset] or any item in image.layout.items { item.covers(offset) }
+  }
+}
+
+proof fn follows_its_batch(
+  image: Image,
+  car: [u8],
+  max_write: Int,
+  plan: [Batch],
+  now: Progress,
+  item: Item,
+) {
+  require is_sound_plan(image, car, max_write, plan),
+    has_taken(image, car, plan, now),
+    is_one_of(item, image)
+
+  spec held = car[item.start..item.end]
+  spec wanted = image.bytes_of(item)
+  spec bytes = now.bytes[item.start..item.end]
+  claim if held == wanted { bytes == held }
+  claim every index, batch in plan {
+    if names(batch, item) {
+      (now.counts[index] > 0 or bytes == held)
+        and (now.counts[index] < batch.writes.size or bytes == wanted)
+    }
+  }
+
+  if held == wanted { is_left_alone(image, car, max_write, plan, now, item) }
+  prove every index, batch in plan {
+    if names(batch, item) {
+      (now.counts[index] > 0 or bytes == held)
+        and (now.counts[index] < batch.writes.size or bytes == wanted)
+    }
+  } by {
+    gets_a_mixture(image, car, max_write, plan, now, item, index)
+    goes_all_the_way(item, held, wanted, batch.writes, now.counts[index], bytes)
+  }
+}
+
+proof fn goes_all_the_way(
+  item: Item,
+  held: [u8],
+  wanted: [u8],
+  writes: [Write],
+  count: Int,
+  bytes: [u8],
+) {
+  require serves(item, held, wanted, writes), 0 <= count <= writes.size
+  require is_mixture(item, held, wanted, writes[..count], bytes)
+  claim (count > 0 or bytes == held) and (count < writes.size or bytes == wanted)
+}
+
+proof fn is_left_alone(
+  image: Image,
+  car: [u8],
+  max_write: Int,
+  plan: [Batch],
+  now: Progress,
+  item: Item,
+) {
+  require is_sound_plan(image, car, max_write, plan),
+    has_taken(image, car, plan, now),
+    is_one_of(item, image)
+  require not differs(image, car, item)
+  claim now.bytes[item.start..item.end] == car[item.start..item.end]
+
+  prove every batch in plan { spares(item, batch.writes) }
+  prove every offset in item.start..item.end { now.bytes[offset] == car[offset] }
+}
+
+proof fn gets_a_mixture(
+  image: Image,
+  car: [u8],
+  max_write: Int,
+  plan: [Batch],
+  now: Progress,
+  item: Item,
+  index: Int,
+) {
+  require is_sound_plan(image, car, max_write, plan),
+    has_taken(image, car, plan, now),
+    is_one_of(item, image)
+  require 0 <= index < plan.size, names(plan[index], item)
+
+  spec held = car[item.start..item.end]
+  spec wanted = image.bytes_of(item)
+  spec taken = plan[index].writes[..now.counts[index]]
+  claim serves(item, held, wanted, plan[index].writes)
+  claim is_mixture(item, held, wanted, taken, now.bytes[item.start..item.end])
+
+  prove every other, batch in plan { other == index or not names(batch, item) }
+  prove every other, batch in plan { other == index or spares(item, batch.writes) }
+  prove serves(item, held, wanted, plan[index].writes)
+  prove every write in taken { is_write_of(item, wanted, write) or misses(item, write) }
+  prove every offset in item.start..item.end {
+    if is_written(taken, Int(image.layout.base_address) + offset) {
+      now.bytes[offset] == image.bytes[offset]
+    }
+  }
+
+  prove every offset in item.start..item.end {
+    is_written(taken, Int(image.layout.base_address) + offset) or now.bytes[offset] == car[offset]
+  }
+}
+
+proof fn item_stays_safe(
+  image: Image,
+  car: [u8],
+  max_write: Int,
+  plan: [Batch],
+  now: Progress,
+  item: Item,
+) {
+  require can_plan(image, car, max_write), is_sound_plan(image, car, max_write, plan)
+  require has_taken(image, car, plan, now), is_one_of(item, image)
+
+  spec held = car[item.start..item.end]
+  spec wanted = image.bytes_of(item)
+  spec bytes = now.bytes[item.start..item.end]
+  claim is_safe_item(item, held, wanted, bytes)
+
+  if plan.find_where(batch => names(batch, item)) is some(index) {
+    gets_a_mixture(image, car, max_write, plan, now, item, index)
+    mixture_is_safe(item, held, wanted, plan[index].writes, now.counts[index], bytes)
+  } else {
+    is_left_alone(image, car, max_write, plan, now, item)
+  }
+}
+
+proof fn mixture_is_safe(
+  item: Item,
+  held: [u8],
+  wanted: [u8],
+  writes: [Write],
+  count: Int,
+  bytes: [u8],
+) {
+  require serves(item, held, wanted, writes), 0 <= count <= writes.size
+  require is_mixture(item, held, wanted, writes[..count], bytes)
+  require not item.is_axis() or (item.is_increasing(held) and item.is_increasing(wanted))
+  claim is_safe_item(item, held, wanted, bytes)
+
+  prove every slot in 0..item.rows * item.columns {
+    item.packing.load(bytes, slot) == item.packing.load(held, slot)
+      or item.packing.load(bytes, slot) == item.packing.load(wanted, slot)
+  } by {
+    value_is_whole(item, held, wanted, writes, count, bytes, slot)
+  }
+
+  if item.is_axis() {
+    prove every point in 0..item.columns { item.value(bytes, 0, point).is_finite() } by {
+      point_is_whole(item, held, wanted, writes, count, bytes, point)
+    }
+
+    prove every point in 1..item.columns {
+      item.value(bytes, 0, point - 1) < item.value(bytes, 0, point)
+    } by {
+      point_rises(item, held, wanted, writes, count, bytes, point)
+    }
+  }
+}
+
+proof fn value_is_whole(
+  item: Item,
+  held: [u8],
+  wanted: [u8],
+  writes: [Write],
+  count: Int,
+  bytes: [u8],
+  slot: Int,
+) {
+  require serves(item, held, wanted, writes), 0 <= count <= writes.size
+  require is_mixture(item, held, wanted, writes[..count], bytes),
+    0 <= slot < item.rows * item.columns
+
+  spec source = if is_written(writes[..count], address_of(item, slot)) { wanted } else { held }
+  claim item.packing.load(bytes, slot) == item.packing.load(source, slot)
+
+  prove every byte in 0..item.packing.width {
+    bytes[slot * item.packing.width + byte] == source[slot * item.packing.width + byte]
+  } by {
+    prove every write in writes {
+      covers(write, address_of(item, slot) + byte) == covers(write, address_of(item, slot))
+    } by {
+      covers_whole_values(item, wanted, write, slot, byte)
+    }
+  }
+
+  same_bytes_same_word(item, bytes, source, slot)
+}
+
+proof fn covers_whole_values(item: Item, wanted: [u8], write: Write, slot: Int, byte: Int) {
+  require is_write_of(item, wanted, write) or misses(item, write)
+  require 0 <= slot < item.rows * item.columns, 0 <= byte < item.packing.width
+  claim covers(write, address_of(item, slot) + byte) == covers(write, address_of(item, slot)) by {
+    cases item.packing
+  }
+}
+
+proof fn same_bytes_same_word(item: Item, bytes: [u8], other: [u8], slot: Int) {
+  require bytes.size == other.size == item.end - item.start, 0 <= slot < item.rows * item.columns
+  require every byte in 0..item.packing.width {
+    bytes[slot * item.packing.width + byte] == other[slot * item.packing.width + byte]
+  }
+
+  claim item.packing.load(bytes, slot) == item.packing.load(other, slot) by { cases item.packing }
+}
+
+proof fn point_is_whole(
+  item: Item,
+  held: [u8],
+  wanted: [u8],
+  writes: [Write],
+  count: Int,
+  bytes: [u8],
+  point: Int,
+) {
+  require serves(item, held, wanted, writes), 0 <= count <= writes.size
+  require is_mixture(item, held, wanted, writes[..count], bytes),
+    item.is_axis(),
+    0 <= point < item.columns
+  claim if is_written(writes[..count], address_of(item, point)) {
+    identical(item.value(bytes, 0, point), item.value(wanted, 0, point))
+  } else {
+    identical(item.value(bytes, 0, point), item.value(held, 0, point))
+  }
+
+  value_is_whole(item, held, wanted, writes, count, bytes, point)
+}
+
+// If just one of two neighbors has been written, the other is either unchanged or in a later write.
+proof fn point_rises(
+  item: Item,
+  held: [u8],
+  wanted: [u8],
+  writes: [Write],
+  count: Int,
+  bytes: [u8],
+  point: Int,
+) {
+  require serves(item, held, wanted, writes), 0 <= count <= writes.size
+  require is_mixture(item, held, wanted, writes[..count], bytes),
+    item.is_axis(),
+    1 <= point < item.columns
+  require item.is_increasing(held), item.is_increasing(wanted)
+  claim item.value(bytes, 0, point - 1) < item.value(bytes, 0, point)
+
+  point_is_whole(item, held, wanted, writes, count, bytes, point - 1)
+  point_is_whole(item, held, wanted, writes, count, bytes, point)
+  point_is_whole(item, held, wanted, writes, writes.size, wanted, point - 1)
+  point_is_whole(item, held, wanted, writes, writes.size, wanted, point)
+  (below, above) = (address_of(item, point - 1), address_of(item, point))
+  prove if is_written(writes[..count], below)
+      and not is_written(writes[..count], above)
+      and is_written(writes, above) {
+    rises(item, wanted, held, point)
+  }
+
+  prove if is_written(writes[..count], above)
+      and not is_written(writes[..count], below)
+      and is_written(writes, below) {
+    rises(item, held, wanted, point)
+  }
+}
+
+proof fn can_still_change(item: Item, held: [u8], wanted: [u8], bytes: [u8], max_write: Int) {
+  require can_change(item, held, wanted, max_write), is_safe_item(item, held, wanted, bytes)
+  claim can_change(item, bytes, wanted, max_write)
+
+  prove every row in 0..item.rows {
+    every column in 0..item.columns { is_allowed_at(item, bytes, wanted, row, column) }
+  } by {
+    prove is_allowed_at(item, held, wanted, row, column)
+  }
+}
