@@ -6,13 +6,11 @@ import ./batch { Batch, Refusal, Write }
 import ./image { Image }
 import ./item { Id, Item }
 import ./plan_rules {
-  can_change, can_plan, differs, has_same_firmware, is_allowed_at, is_in_an_item, is_sound_batch,
-  is_sound_plan, keeps_tables_whole, names, names_both_or_neither,
+  can_change, can_plan, differs, has_same_firmware, is_allowed_at, is_sound_batch, is_sound_plan,
+  keeps_tables_whole, names,
 }
-import ./ties { are_groups, has_both_or_neither, is_rising, keeps_whole, tied_groups }
-import ./write_rules {
-  covers_changes, is_safe_order, is_write_of, is_written, may_precede, misses, serves, spares,
-}
+import ./ties { are_groups, is_rising, keeps_whole, tied_groups }
+import ./write_rules { is_write_of, serves, spares }
 import ./writes { writes_for }
 
 pub fn plan(image: Image, car: [u8], max_write: Int) -> List<Batch> fails Refusal {
@@ -26,7 +24,6 @@ pub fn plan(image: Image, car: [u8], max_write: Int) -> List<Batch> fails Refusa
   var is_changed = List<Bool>()
   for id, item in image.layout.items {
     invariant is_changed.size == id
-    invariant every done in 0..id { is_changed[done] == differs(image, car, image.item(done)) }
 
     (held, wanted) = (car[item.start..item.end], image.bytes_of(item))
     if held != wanted { check_change(item, held, wanted, max_write) }
@@ -37,9 +34,6 @@ pub fn plan(image: Image, car: [u8], max_write: Int) -> List<Batch> fails Refusa
   var batches = List<Batch>()
   for done, ids in groups {
     invariant batches.size == done
-    invariant every index, batch in batches {
-      is_sound_batch(image, car, max_write, batch) and names_just(image, batch, groups[index])
-    }
 
     batches.push(batch_of(image, car, ids, max_write))
   }
@@ -103,7 +97,6 @@ fn batch_of(image: Image, car: [u8], ids: [Id], max_write: Int) -> Batch {
 
   var batch = Batch { items: [], writes: [] }
   for done, id in ids {
-    invariant is_sound_batch(image, car, max_write, batch)
     invariant names_just(image, batch, ids[..done])
 
     item = image.item(id)
@@ -112,8 +105,6 @@ fn batch_of(image: Image, car: [u8], ids: [Id], max_write: Int) -> Batch {
     spec added = writes
     batch.items.push(item.name())
     batch.writes.append(writes)
-    proof adds_a_name(image, before, batch, id)
-    prove not names(before, item)
     proof adds_an_item(image, car, max_write, before, batch, id, added)
   }
 

@@ -6,12 +6,9 @@ import ./batch { Batch, Write }
 import ./image { Image }
 import ./item { Id, Item }
 import ./plan_rules {
-  can_change, can_plan, differs, has_same_firmware, is_allowed_at, is_in_an_item, is_sound_batch,
-  is_sound_plan, keeps_tables_whole, names, names_both_or_neither,
+  can_change, can_plan, differs, has_same_firmware, is_sound_plan, names, names_both_or_neither,
 }
-import ./write_rules {
-  address_of, covers, is_write_of, is_written, may_precede, misses, rises, serves, spares,
-}
+import ./write_rules { address_of, covers, is_write_of, is_written, misses, rises, serves, spares }
 
 // A car that has taken the first `counts[index]` writes of each batch, and now holds `bytes`.
 pub data Progress { counts: List<Size>, bytes: List<u8> }

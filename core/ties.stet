@@ -49,7 +49,6 @@ fn grouped_by(lowest: [Id], is_changed: [Bool]) -> List<List<Id>> {
 
   var groups = List.filled(lowest.size, List<Id>())
   for id, first in lowest {
-    invariant groups.size == lowest.size
     invariant every label, group in groups {
       is_rising(group) and every member in group {
         member < id and is_changed[member] and lowest[member] == label

@@ -32,7 +32,7 @@ pub spec fn covers_changes(item: Item, held: [u8], wanted: [u8], writes: [Write]
   }
 }
 
-// Whether the image's value for one point is below the car's for the next, or the other way round.
+// Whether a point, as `upper` has it, is above the point before it, as `lower` has that.
 pub spec fn rises(item: Item, lower: [u8], upper: [u8], point: Int) -> Bool {
   opaque
 

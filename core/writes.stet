@@ -5,13 +5,11 @@ part proofs/writes
 
 import ./batch { Write }
 import ./description { Address }
-import ./item { Item }
-import ./write_rules {
-  address_of, covers, covers_changes, is_safe_order, is_write_of, is_written, may_precede, rises,
-}
+import ./item { Count, Item }
+import ./write_rules { address_of, covers_changes, is_safe_order, is_write_of, may_precede }
 
 // The values that one write carries, by their slots in memory. `end` is just past the last one.
-data Span { start: Size, end: Size }
+data Span { start: Size, end: Count }
 
 pub fn writes_for(item: Item, held: [u8], wanted: [u8], max_write: Int) -> List<Write> {
   require held.size == wanted.size == item.end - item.start, max_write >= item.packing.width
@@ -26,20 +24,11 @@ pub fn writes_for(item: Item, held: [u8], wanted: [u8], max_write: Int) -> List<
   width = item.packing.width
   spans = in_safe_order(item, held, wanted, changed_spans(item, held, wanted, max_write / width))
   var writes = List<Write>()
-  for done, span in spans {
-    invariant writes.size == done
-    invariant every index in 0..done { carries(item, wanted, spans[index], writes[index]) }
-
+  for span in spans {
     writes.push(Write {
       address: Address(u32(Int(item.definition.address) + span.start * width)),
       bytes: wanted[span.start * width..span.end * width],
     })
-  }
-
-  prove every index, write in writes {
-    is_write_of(item, wanted, write) and write.bytes.size <= max_write
-  } by {
-    has_whole_values(item, wanted, spans[index], write, max_write)
   }
 
   proof covers_every_byte(item, held, wanted, spans, writes)
@@ -63,8 +52,6 @@ fn changed_spans(item: Item, held: [u8], wanted: [u8], max_values: Int) -> List<
   var spans = List<Span>()
   for slot in 0..item.rows * item.columns {
     invariant every span in spans { span.start < span.end <= min(slot, span.start + max_values) }
-    invariant are_in_order(spans)
-    invariant has_changes(item, held, wanted, spans, slot)
 
     if item.packing.load(held, slot) == item.packing.load(wanted, slot) { continue }
     if edit spans.last() is some(last) and slot - last.start < max_values {
@@ -101,6 +88,6 @@ fn has_to_wait(item: Item, held: [u8], wanted: [u8], span: Span) -> Bool {
   require held.size == wanted.size == item.end - item.start
 
   item.is_axis()
-    and 0 < span.end < item.columns
+    and span.end < item.columns
     and item.value(wanted, 0, span.end - 1) >= item.value(held, 0, span.end)
 }

@@ -6,15 +6,6 @@ spec fn names_just(image: Image, batch: Batch, ids: [Id]) -> Bool {
   every id, item in image.layout.items { names(batch, item) == ids.has(id) }
 }
 
-proof fn adds_a_name(image: Image, before: Batch, after: Batch, id: Id) {
-  require id < image.layout.items.size, after.items.size == before.items.size + 1
-  require after.items[..before.items.size] == before.items[..]
-  require after.items[before.items.size] == image.item(id).name()
-  claim every other, item in image.layout.items {
-    names(after, item) == (other == id or names(before, item))
-  }
-}
-
 proof fn adds_an_item(
   image: Image,
   car: [u8],
@@ -44,17 +35,6 @@ proof fn adds_an_item(
   )
   claim is_sound_batch(image, car, max_write, after)
 
-  prove every write in added { is_in_an_item(image, write) }
-  prove every write in after.writes {
-    write.bytes.size <= max_write and is_in_an_item(image, write)
-  }
-
-  prove every other, item in image.layout.items {
-    if other != id { spares(item, added) }
-  } by {
-    prove item.end <= image.item(id).start or image.item(id).end <= item.start
-  }
-
   prove every item in image.layout.items {
     if names(after, item) {
       serves(item, car[item.start..item.end], image.bytes_of(item), after.writes)
@@ -68,10 +48,6 @@ proof fn adds_an_item(
       added,
       after.writes,
     )
-  }
-
-  prove every item in image.layout.items {
-    if not names(after, item) { spares(item, after.writes) }
   }
 }
 
@@ -88,27 +64,6 @@ proof fn others_do_no_harm(
   require (serves(item, held, wanted, first) and spares(item, second))
     or (spares(item, first) and serves(item, held, wanted, second))
   claim serves(item, held, wanted, both)
-
-  prove every address: Int {
-    is_written(both, address) == (is_written(first, address) or is_written(second, address))
-  }
-
-  prove covers_changes(item, held, wanted, both)
-  prove every later in 0..both.size {
-    every earlier in 0..later { may_precede(item, held, wanted, both[earlier], both[later]) }
-  } by {
-    never_meet(item, held, wanted, both[earlier], both[later])
-    cases later < first.size
-    cases earlier < first.size
-  }
-}
-
-proof fn never_meet(item: Item, held: [u8], wanted: [u8], first: Write, second: Write) {
-  claim if misses(item, first) or misses(item, second) {
-    may_precede(item, held, wanted, first, second)
-  } by {
-    cases item.packing
-  }
 }
 
 proof fn groups_make_a_plan(

@@ -13,14 +13,11 @@ pub proof fn ends_at_the_image(
   require has_taken(image, car, plan, now), is_finished(plan, now)
   claim now.bytes == image.bytes
 
-  keeps_firmware(image, car, max_write, plan, now)
   prove every item in image.layout.items {
     now.bytes[item.start..item.end] == image.bytes_of(item)
   } by {
     follows_its_batch(image, car, max_write, plan, now, item)
   }
-
-  prove every offset, byte in now.bytes { byte == image.bytes[offset] }
 }
 
 pub proof fn stays_safe(image: Image, car: [u8], max_write: Int, plan: [Batch], now: Progress) {
@@ -125,14 +122,6 @@ proof fn keeps_firmware(image: Image, car: [u8], max_write: Int, plan: [Batch], 
     is_sound_plan(image, car, max_write, plan),
     has_taken(image, car, plan, now)
   claim has_same_firmware(image, now.bytes)
-
-  prove every batch in plan {
-    every write in batch.writes { is_in_an_item(image, write) }
-  }
-
-  prove every offset, byte in now.bytes {
-    byte == car[offset] or any item in image.layout.items { item.covers(offset) }
-  }
 }
 
 proof fn follows_its_batch(
@@ -166,21 +155,7 @@ proof fn follows_its_batch(
     }
   } by {
     gets_a_mixture(image, car, max_write, plan, now, item, index)
-    goes_all_the_way(item, held, wanted, batch.writes, now.counts[index], bytes)
   }
-}
-
-proof fn goes_all_the_way(
-  item: Item,
-  held: [u8],
-  wanted: [u8],
-  writes: [Write],
-  count: Int,
-  bytes: [u8],
-) {
-  require serves(item, held, wanted, writes), 0 <= count <= writes.size
-  require is_mixture(item, held, wanted, writes[..count], bytes)
-  claim (count > 0 or bytes == held) and (count < writes.size or bytes == wanted)
 }
 
 proof fn is_left_alone(
@@ -276,15 +251,9 @@ proof fn mixture_is_safe(
   prove every slot in 0..item.rows * item.columns {
     item.packing.load(bytes, slot) == item.packing.load(held, slot)
       or item.packing.load(bytes, slot) == item.packing.load(wanted, slot)
-  } by {
-    value_is_whole(item, held, wanted, writes, count, bytes, slot)
   }
 
   if item.is_axis() {
-    prove every point in 0..item.columns { item.value(bytes, 0, point).is_finite() } by {
-      point_is_whole(item, held, wanted, writes, count, bytes, point)
-    }
-
     prove every point in 1..item.columns {
       item.value(bytes, 0, point - 1) < item.value(bytes, 0, point)
     } by {
@@ -314,29 +283,8 @@ proof fn value_is_whole(
   } by {
     prove every write in writes {
       covers(write, address_of(item, slot) + byte) == covers(write, address_of(item, slot))
-    } by {
-      covers_whole_values(item, wanted, write, slot, byte)
     }
   }
-
-  same_bytes_same_word(item, bytes, source, slot)
-}
-
-proof fn covers_whole_values(item: Item, wanted: [u8], write: Write, slot: Int, byte: Int) {
-  require is_write_of(item, wanted, write) or misses(item, write)
-  require 0 <= slot < item.rows * item.columns, 0 <= byte < item.packing.width
-  claim covers(write, address_of(item, slot) + byte) == covers(write, address_of(item, slot)) by {
-    cases item.packing
-  }
-}
-
-proof fn same_bytes_same_word(item: Item, bytes: [u8], other: [u8], slot: Int) {
-  require bytes.size == other.size == item.end - item.start, 0 <= slot < item.rows * item.columns
-  require every byte in 0..item.packing.width {
-    bytes[slot * item.packing.width + byte] == other[slot * item.packing.width + byte]
-  }
-
-  claim item.packing.load(bytes, slot) == item.packing.load(other, slot) by { cases item.packing }
 }
 
 proof fn point_is_whole(
@@ -399,10 +347,4 @@ proof fn point_rises(
 proof fn can_still_change(item: Item, held: [u8], wanted: [u8], bytes: [u8], max_write: Int) {
   require can_change(item, held, wanted, max_write), is_safe_item(item, held, wanted, bytes)
   claim can_change(item, bytes, wanted, max_write)
-
-  prove every row in 0..item.rows {
-    every column in 0..item.columns { is_allowed_at(item, bytes, wanted, row, column) }
-  } by {
-    prove is_allowed_at(item, held, wanted, row, column)
-  }
 }

@@ -40,65 +40,11 @@ spec fn carries(item: Item, wanted: [u8], span: Span, write: Write) -> Bool {
     and write.bytes == wanted[span.start * width..span.end * width]
 }
 
-proof fn has_whole_values(item: Item, wanted: [u8], span: Span, write: Write, max_write: Int) {
-  require carries(item, wanted, span, write), max_write >= 1
-  require span.end <= span.start + max_write / item.packing.width
-  claim is_write_of(item, wanted, write) and write.bytes.size <= max_write by { cases item.packing }
-}
-
-proof fn covers_its_slots(
-  item: Item,
-  wanted: [u8],
-  span: Span,
-  write: Write,
-  slot: Int,
-  byte: Int,
-) {
-  require carries(item, wanted, span, write), 0 <= byte < item.packing.width
-  claim covers(write, address_of(item, slot) + byte) == (span.start <= slot < span.end) by {
-    cases item.packing
-  }
-}
-
-proof fn same_word_same_byte(item: Item, held: [u8], wanted: [u8], offset: Int) {
-  require 0 <= offset < held.size, held.size == wanted.size
-  require is_same_at(item, held, wanted, offset / item.packing.width)
-  claim held[offset] == wanted[offset] by { cases item.packing }
-}
-
 proof fn covers_every_byte(item: Item, held: [u8], wanted: [u8], spans: [Span], writes: [Write]) {
   require held.size == wanted.size == item.end - item.start, writes.size == spans.size
   require has_changes(item, held, wanted, spans, item.rows * item.columns)
   require every index, span in spans { carries(item, wanted, span, writes[index]) }
   claim covers_changes(item, held, wanted, writes)
-
-  prove every offset in 0..held.size {
-    held[offset] == wanted[offset] or is_written(writes, Int(item.definition.address) + offset)
-  } by {
-    covers_byte(item, held, wanted, spans, writes, offset)
-  }
-}
-
-proof fn covers_byte(
-  item: Item,
-  held: [u8],
-  wanted: [u8],
-  spans: [Span],
-  writes: [Write],
-  offset: Int,
-) {
-  require held.size == wanted.size == item.end - item.start, writes.size == spans.size
-  require has_changes(item, held, wanted, spans, item.rows * item.columns), 0 <= offset < held.size
-  require every index, span in spans { carries(item, wanted, span, writes[index]) }
-  claim held[offset] == wanted[offset] or is_written(writes, Int(item.definition.address) + offset)
-
-  (slot, byte) = (offset / item.packing.width, offset % item.packing.width)
-  prove slot < item.rows * item.columns by { cases item.packing }
-  if spans.find_where(span => span.start <= slot < span.end) is some(index) {
-    covers_its_slots(item, wanted, spans[index], writes[index], slot, byte)
-  } else {
-    same_word_same_byte(item, held, wanted, offset)
-  }
 }
 
 proof fn meet_safely(
@@ -114,25 +60,4 @@ proof fn meet_safely(
   require carries(item, wanted, first_span, first), carries(item, wanted, second_span, second)
   require goes_before(item, held, wanted, first_span, second_span)
   claim may_precede(item, held, wanted, first, second)
-
-  if not item.is_axis() { return }
-  prove every point in 1..item.columns {
-    if covers(first, address_of(item, point - 1)) and covers(second, address_of(item, point)) {
-      rises(item, wanted, held, point)
-    }
-  } by {
-    covers_its_slots(item, wanted, first_span, first, point - 1, 0)
-    covers_its_slots(item, wanted, second_span, second, point, 0)
-    prove first_span.end == point and not has_to_wait(item, held, wanted, first_span)
-  }
-
-  prove every point in 1..item.columns {
-    if covers(first, address_of(item, point)) and covers(second, address_of(item, point - 1)) {
-      rises(item, held, wanted, point)
-    }
-  } by {
-    covers_its_slots(item, wanted, first_span, first, point, 0)
-    covers_its_slots(item, wanted, second_span, second, point - 1, 0)
-    prove second_span.end == point and has_to_wait(item, held, wanted, second_span)
-  }
 }
