@@ -1,8 +1,8 @@
 # calibration
 
 A Stet package that edits a controller's constants and lookup tables in its memory image, in physical
-units, and carries a tune over to rearranged firmware. It works on bytes that you pass in, and leaves
-files and the link to the car to you.
+units, plans how to send a tune to the running car, and carries a tune over to rearranged firmware. It
+works on bytes that you pass in, and leaves files and the link to the car to you.
 
 Add it with `stet add DIR team/calibration`, where DIR is this folder.
 
@@ -60,6 +60,7 @@ with the item and the reason.
 | `changed()` | Lists the items that differ from the reference. |
 | `revert(name)`, `revert_all()` | Go back to the reference. |
 | `keep_as_reference()` | Makes the working image the reference. |
+| `tune.working.plan_for(car, max_write)` | Returns the batches of writes that bring a running car to that image. The reference has it too. |
 | `transfer_from(image)` | Carries another firmware's values into the working image, and returns a `Report`. |
 
 When an axis changes, its tables are read at the new points, in straight lines between the old ones.
@@ -74,6 +75,34 @@ A report has an entry for each item of either firmware:
 | `resampled` | The table's axes have other points now, so it was read at those. |
 | `added` | It's new, and keeps the new firmware's values. As a table, it follows its tuned axes. |
 | `left_behind` | It could not follow, and the entry says why. If it still exists, it's treated like a new item. |
+
+## Sending a tune to the running car
+
+Give `plan_for` the bytes that the car holds now, from the base address on, and the most bytes that one
+write may carry. It changes neither image. Here `link` is your own:
+
+```stet
+for batch in tune.working.plan_for(link.read_all(), 8) {
+  Console.print("Sending {batch.items.join(", ")}")
+  for write in batch.writes { link.send(write.address, write.bytes) }
+}
+```
+
+Send a batch's writes in the order given, since that's what keeps each axis increasing. You may send only
+some batches, in any order. Partway through a batch, a table may not yet match its axes, so hold the
+controller for the batch if you can. If the link drops, read the car back and plan again. NOTES.md says
+how values are put into writes, and items into batches.
+
+If there's no plan, the call fails with a `Refusal`, which also prints as a sentence:
+
+| Refusal | Meaning |
+|-|-|
+| `write_size_below_one` | `max_write` is 0 or less. |
+| `wrong_car_size(size)` | The car's bytes are longer or shorter than the image, which has this size. |
+| `other_firmware(address)` | A byte that belongs to no item differs, and this is the lowest. |
+| `car_axis_not_increasing(axis, point)` | An axis in the car isn't finite and strictly increasing. |
+| `value_too_wide(item)` | A changed value is wider than a write. |
+| `outside_limits(item, value)` | A changed value is outside its limits in the image. `value.at` is its cell. |
 
 ## What's proved
 
@@ -112,6 +141,16 @@ Of a call of `transfer_from` that succeeds (core/transfer_rules.stet has the rul
   was found for one of its values, or its points would no longer increase. It then keeps the new
   firmware's values, as an added item does, resampled if its axes have moved.
 
+Of `plan_for`, if the car takes each batch's writes in order (core/sending.stet has the rules in full):
+- After all of the writes, the car holds exactly the image.
+- After any write, every axis in the car is finite and strictly increasing, and each value is either the
+  one that it had or the image's. Planning again from there, with the same size of write, is never refused.
+- Whichever whole batches have been sent, each table with its axes is wholly as the car had it, or wholly
+  as the image has it.
+- Each write is at most `max_write` bytes, and has whole values of one item that its batch names. Each
+  changed item is named by just one batch, and an unchanged one by none.
+- It's refused just if one of the six reasons applies.
+
 The claims call the code that reads and resamples values, and say nothing about a call that panics.
 
 ## What's only tested
@@ -121,12 +160,16 @@ The claims call the code that reads and resamples values, and say nothing about 
   Resampling is done in F64, so its errors can still decide a tie between two large 32-bit numbers.
 - That a sound description and a sound image are accepted.
 - That a transfer with new or redefined tables fails only when one of them can't follow its axes.
-- Which item and cell a refusal names, the wording of messages, and the reading of JSON.
+- That a plan has the fewest writes, where each begins and ends, that no byte is written twice, that only
+  tied items share a batch, and the order of batches, of their items and of a table's writes.
+- Which reason a plan's refusal gives, which item, cell or address any refusal names, the wording of
+  messages, and the reading of JSON.
 
 Besides examples, the tests make random edits, reverts and transfers on random firmware, with decimal
 factors, limits between steps, numbers of every size and values outside their limits. A separate model
 says which calls have to be accepted, which step each cell has to get, and what the report has to say.
-Other tests draw floats with offsets, and tunes that land exactly on a new limit.
+Other tests draw floats with offsets, and tunes that land exactly on a new limit. Plans for random
+cars are compared with a slow model, and sent in shuffled batches, with a new plan after every write.
 Indexes and integer arithmetic that aren't proved are checked at run time.
 
 ## Speed
@@ -134,3 +177,7 @@ Indexes and integer arithmetic that aren't proved are checked at run time.
 test/large.stet times a 2 MB image with 10,000 constants and 1,000 maps of 32 by 32. On one core, an
 edit of a cell took about 40 ns, moving an axis that all the maps share took 30 ms, and a transfer took
 from 4 ms (nothing changed) to 30 ms (everything rescaled).
+
+test/large_plan.stet times plans for 2 MB images in which every value has changed. With maps of 32 by 32,
+a plan took 25 ms for writes of 8 bytes and 90 ms for writes of 1. The slowest was two million constants
+of one byte, each with its own batch, which took half a second.
