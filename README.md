@@ -180,4 +180,4 @@ from 4 ms (nothing changed) to 30 ms (everything rescaled).
 
 test/large_plan.stet times plans for 2 MB images in which every value has changed. With maps of 32 by 32,
 a plan took 25 ms for writes of 8 bytes and 90 ms for writes of 1. The slowest was two million constants
-of one byte, each with its own batch, which took half a second.
+of one byte, each with its own batch, which took 0.5 to 0.7 s.

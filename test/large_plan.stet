@@ -80,7 +80,7 @@ fn main() {
 
   for max_write in [4, image_size] { try_plan("one axis", one_axis(), max_write, batches: 1) }
 
-  // These have the most items that fit, and take up to half a second. Their limit allows for a busy
+  // These have the most items that fit, and take up to 0.7 seconds. Their limit allows for a busy
   // machine, and still catches work that grows with the square of the items.
   try_plan("maps of 2 by 2", chain_of_maps(2), 1, batches: 1, limit: 10s)
   try_plan("constants", constants(), 1, batches: image_size, limit: 10s)
