@@ -1,7 +1,13 @@
 # Notes
 
 ## Open questions about the spec
-None.
+The ticket on locks doesn't say what happens between a table and its axes when only one is locked. Rules
+2 and 12 outrank "items that aren't locked are edited and reverted as today" just where they clash with it.
+- Should a locked table freeze its axes altogether? Today an axis is refused only if resampling would
+  change the table's bytes. So under a locked curve, the last point can still move outward: the values
+  stay, but the last stretch of the curve gets flatter. Lock the axis too to stop that.
+- Should reverting everything be refused if a locked table needs an axis that has moved? Today that axis
+  stays, and the rest is reverted. `changed` still lists the axis.
 
 ## Rules that must always hold
 1. Every axis is strictly increasing, in physical units and after rounding.
@@ -18,6 +24,8 @@ None.
     one that it had or the image's. So planning again from there always works.
 11. Whichever whole batches have been sent, each table with its axes is wholly as the car had it, or
     wholly as the image has it.
+12. From when an item is locked until it's unlocked, its bytes in the working image don't change.
+13. Locking and unlocking change neither image, and nothing else changes which items are locked.
 
 ## Other rules
 - A value halfway between two steps goes to the even stored number. With 32-bit numbers of many
@@ -42,6 +50,15 @@ None.
   tuned values of its own.
 - Reverting an axis resamples its tables. Reverting a table whose axis has moved resamples the
   reference's table onto the points that it has now.
+- Setting or reverting a locked item is refused, even if its values would stay the same.
+- Setting or reverting an axis is refused if that would change the bytes of a locked table. The refusal
+  names the table.
+- Reverting everything passes over the locked items, and over an axis whose revert would change a locked
+  table. If either axis of a locked map would do, its columns stay.
+- The other tables of an axis that stays get the reference's values, resampled onto its points. If that
+  would give one a value outside its limits, nothing is reverted, and the refusal names the table and cell.
+- A transfer into a tune that has a lock is refused, and names the locked item with the lowest address.
+- Locks belong to the open tune alone. It opens with none, and they don't follow in a transfer.
 - An item follows in a transfer whole or not at all, and is never clamped to new limits. But the float
   that is nearest to a new limit counts as that limit, so 0.1f follows into a limit of 0.1.
 - A table whose axis is redefined and gets other points, by however little, is resampled and not copied.
