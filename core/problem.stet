@@ -13,6 +13,7 @@ pub type Reason =
   // Holds the number of values that the item has.
   | wrong_count(Int)
   | out_of_range(OutOfRange)
+  | locked
 
 // A value that is outside the limits, or that is within them but too large for the item's storage.
 pub data OutOfRange { at: List<Int>, value: F64, min: F64, max: F64 }
@@ -37,6 +38,7 @@ pub Problem is Shown {
       :bad_position(shape) => "that position isn't in {@item}, whose shape is {shape}"
       :wrong_count(count) => "{@item} needs {count.with_noun("value", "values")}"
       :out_of_range(refused) => "{@item}: {refused}"
+      :locked => "{@item} is locked"
     }
   }
 }

@@ -1,6 +1,7 @@
 // The calls that a tuning tool makes.
 
 import ./image { Image }
+import ./item { Id }
 import ./layout { Layout }
 import ./problem { Problem }
 import ./report { Report }
@@ -11,7 +12,12 @@ import ./transfer_rules {
 
 // A tuning session. Edits go to the working image, and the reference image is there to compare it
 // with and to go back to.
-pub type Tune { pub readonly working: Image, pub readonly reference: Image }
+pub type Tune {
+  pub readonly working: Image,
+  pub readonly reference: Image,
+  // Whether each item is locked, by its id.
+  locks: List<Bool>,
+}
   claim identical(@working.layout, @reference.layout)
   claim every pub method except [keep_as_reference] { identical(@reference, old @reference) }
 
@@ -25,7 +31,7 @@ pub fn Tune.new(take layout: Layout, take bytes: List<u8>) -> Tune fails Problem
   }
 
   opened = image.open(layout, bytes)
-  Tune { working: opened, reference: opened }
+  Tune { working: opened, reference: opened, locks: List.filled(opened.layout.items.size, false) }
 }
 
 // Stores one physical value, as the nearest step that is within the item's limits. `at` is [] for a
@@ -46,7 +52,7 @@ pub fn Tune.set(edit self, name: Str, value: F64, at: [Int] = []) fails Problem 
 
   claim if fails and @working.layout.find(name) is some(id) { @working.cannot_set(id, at, value) }
 
-  @working.set(@working.id_of(name), at, value)
+  @working.set(@unlocked_id(name), at, value)
 }
 
 // Stores all of an item's values, as `set` stores one. A map's go row by row, whichever order
@@ -64,7 +70,7 @@ pub fn Tune.set_values(edit self, name: Str, values: [F64]) fails Problem {
       and succeeds == (old @working).can_take(id, bytes)
   }
 
-  id = @working.id_of(name)
+  id = @unlocked_id(name)
   @working.replace(id, @working.item(id).encode(values))
 }
 
@@ -112,7 +118,7 @@ pub fn Tune.revert(edit self, name: Str) fails Problem {
       }
   }
 
-  id = @working.id_of(name)
+  id = @unlocked_id(name)
   item = @working.item(id)
   bytes = @reference.resampled(item, @working.grid(item))
   @working.replace(id, bytes)
@@ -133,8 +139,8 @@ pub fn Tune.keep_as_reference(edit self) {
 }
 
 // Carries the values in another firmware's image into the working image, and reports what became of
-// each item. It fails, and changes nothing, only if one of this firmware's own tables has to follow
-// a tuned axis but holds a value outside its limits. Mend that value, and try again.
+// each item. It fails, and changes nothing, only if this tune has a lock, or if one of its own
+// tables has to follow a tuned axis but holds a value outside its limits. Mend that, and try again.
 pub fn Tune.transfer_from(edit self, source: Image) -> Report fails Problem {
   claim if fails { identical(self, old self) }
   claim keeps_other_bytes(old @working, @working)
@@ -161,5 +167,27 @@ pub fn Tune.transfer_from(edit self, source: Image) -> Report fails Problem {
     }
   }
 
+  if @locks.find(true) is some(id) { fail @working.item(id).problem(:locked) }
   transfer(source, edit @working)
+}
+
+// Keeps an item's bytes in the working image as they are now, until it's unlocked.
+pub fn Tune.lock(edit self, name: Str) fails Problem { @locks[@working.id_of(name)] = true }
+
+pub fn Tune.unlock(edit self, name: Str) fails Problem { @locks[@working.id_of(name)] = false }
+
+// Returns the names of the locked items, in order of address.
+pub fn Tune.locked(self) -> List<Text> {
+  var names = List<Text>()
+  for id, item in @working.layout.items {
+    if @locks[id] { names.push(item.name()) }
+  }
+
+  names
+}
+
+fn Tune.unlocked_id(self, name: Str) -> Id fails Problem {
+  id = @working.id_of(name)
+  if @locks[id] { fail @working.item(id).problem(:locked) }
+  id
 }

@@ -20,7 +20,7 @@ fn open(base_address: Address, items: [Definition], bytes: [u8]) -> Tune {
   Tune(Layout(Description { base_address, byte_order: :little, items }), bytes)
 }
 
-fn factory() -> List<u8> {
+pub fn factory() -> List<u8> {
   concat([
     [0xff, 0],  // gain
     [0, 0],
@@ -31,13 +31,13 @@ fn factory() -> List<u8> {
   ])
 }
 
-fn factory_with(address: Int, bytes: [u8]) -> List<u8> {
+pub fn factory_with(address: Int, bytes: [u8]) -> List<u8> {
   var patched = factory()
   patched[address - 0x1000..][..bytes.size].copy_from(bytes)
   patched
 }
 
-fn controller(bytes: [u8]) -> Tune {
+pub fn controller(bytes: [u8]) -> Tune {
   axes = MapAxes { rows: "speed", columns: "torque", order: :columns_first }
   items = [
     Definition { ..define("gain", 0x1000, :constant, :uint16, 5.0), factor: 0.01 },
@@ -50,7 +50,7 @@ fn controller(bytes: [u8]) -> Tune {
   open(0x1000, items, bytes)
 }
 
-fn with_new_speeds() -> Tune {
+pub fn with_new_speeds() -> Tune {
   var tune = controller(factory())
   tune.set_values("speed", [0.0, 100.0, 130.0, 160.0])
   tune
@@ -63,7 +63,7 @@ fn edit_assist(edit tune: Tune) {
 }
 
 // Returns a line for each batch.
-fn shown(image: Image, car: [u8], max_write: Int) -> List<Text> {
+pub fn shown(image: Image, car: [u8], max_write: Int) -> List<Text> {
   image.plan_for(car, max_write).map(line)
 }
 

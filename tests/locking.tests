@@ -1,0 +1,74 @@
+// The cases that came with the request for locks, and what a lock means for a table and its axes.
+
+import calibration { Problem, Tune }
+import ./planning { controller, factory, shown }
+
+// Expects a call to be refused because of an item's lock, and to change nothing.
+fn expect_stopped_by(item: Str, tune: Tune, call: fn(edit Tune) fails Problem) {
+  var after = copy tune
+  call(edit after) catch problem {
+    expect problem == Problem { item, reason: :locked } and "{problem}" == "{item} is locked"
+    expect after.working.bytes == tune.working.bytes and after.locked() == tune.locked()
+    return
+  }
+
+  panic("the call was accepted")
+}
+
+test "a locked item can't be set or reverted until it's unlocked" {
+  var tune = controller(factory())
+  tune.lock("gain")
+  expect_stopped_by("gain", tune, t => t.set("gain", 3.0))
+  expect_stopped_by("gain", tune, t => t.set("gain", 2.55))
+  expect_stopped_by("gain", tune, t => t.set_values("gain", [3.0]))
+  expect_stopped_by("gain", tune, t => t.revert("gain"))
+  tune.unlock("gain")
+  tune.set("gain", 3.0)
+  expect tune.working.get("gain") == 3.0
+}
+
+test "locks are listed in order of address, and don't add up" {
+  var tune = controller(factory())
+  expect tune.locked() == []
+  for name in ["assist", "gain", "gain"] { tune.lock(name) }
+  expect tune.locked() == ["gain", "assist"]
+  for name in ["damping", "gain"] { tune.unlock(name) }
+  expect tune.locked() == ["assist"]
+  expect tune.lock("boost") fails Problem { item: "boost", reason: :unknown_item }
+  expect tune.unlock("boost") fails Problem { item: "boost", reason: :unknown_item }
+  expect tune.locked() == ["assist"]
+  expect tune.working.bytes == factory() and tune.reference.bytes == factory()
+}
+
+test "other items are edited as before, even the tables of a locked axis" {
+  var tune = controller(factory())
+  tune.lock("gain")
+  tune.set_values("speed", [0.0, 100.0, 130.0, 160.0])
+  expect tune.working.values("damping") == [10.0, 35.0, 40.0, 40.0]
+  tune.lock("speed")
+  expect_stopped_by("speed", tune, t => t.set("speed", 90.0, [1]))
+  tune.set("damping", 12.0, [0])
+  expect tune.working.values("damping") == [12.0, 35.0, 40.0, 40.0]
+}
+
+test "a locked item is planned for, and kept as the reference, like any other" {
+  var tune = controller(factory())
+  tune.set("gain", 3.0)
+  tune.lock("gain")
+  expect shown(tune.working, factory(), 2) == ["gain: 2c01 at 1000"]
+  tune.keep_as_reference()
+  expect tune.reference.get("gain") == 3.0
+  expect tune.changed() == [] and tune.locked() == ["gain"]
+}
+
+test "a transfer is refused by the lowest lock in its target, and carries no locks" {
+  var first = controller(factory()), second = controller(factory())
+  first.set("gain", 3.0)
+  first.lock("gain")
+  for name in ["assist", "torque"] { second.lock(name) }
+  expect_stopped_by("torque", second, t => { _ = t.transfer_from(first.working) })
+  for name in ["assist", "torque"] { second.unlock(name) }
+  report = second.transfer_from(first.working)
+  expect report.entries.size == 5 and report.entries.all(entry => entry.outcome is :copied)
+  expect second.working.get("gain") == 3.0 and second.locked() == []
+}
