@@ -166,7 +166,8 @@ internal spec fn Image.gives(self, item: Item, grid: Grid, bytes: [u8]) -> Bool 
 }
 
 // Changes one value. Nothing depends on a constant or a table, so that's done in place.
-internal fn Image.set(edit self, id: Id, at: [Int], value: F64) fails Problem {
+// Here and below, `locks` says by id which items are locked.
+internal fn Image.set(edit self, id: Id, at: [Int], value: F64, locks: [Bool]) fails Problem {
   claim if fails { identical(self, old self) } else { @is_edit_of(old self, id) }
   claim if succeeds { @has_set(old self, id, at, value) }
   claim if fails { (old self).cannot_set(id, at, value) }
@@ -177,14 +178,14 @@ internal fn Image.set(edit self, id: Id, at: [Int], value: F64) fails Problem {
   if item.is_axis() {
     var points = copy @bytes_of(item)
     item.store(edit points, row, column, word)
-    @move_axis(id, points)
+    @move_axis(id, points, locks)
   } else {
     item.store(edit @bytes[item.start..item.end], row, column, word)
   }
 }
 
 // Replaces all of an item's bytes.
-internal fn Image.replace(edit self, id: Id, bytes: [u8]) fails Problem {
+internal fn Image.replace(edit self, id: Id, bytes: [u8], locks: [Bool]) fails Problem {
   claim if fails {
     identical(self, old self)
   } else {
@@ -193,11 +194,11 @@ internal fn Image.replace(edit self, id: Id, bytes: [u8]) fails Problem {
 
   claim succeeds == (old self).can_take(id, bytes)
 
-  if @item(id).is_axis() { @move_axis(id, bytes) } else { @put(id, bytes) }
+  if @item(id).is_axis() { @move_axis(id, bytes, locks) } else { @put(id, bytes) }
 }
 
 // Every table is worked out before anything is written, so a refusal changes nothing.
-fn Image.move_axis(edit self, axis: Id, bytes: [u8]) fails Problem {
+fn Image.move_axis(edit self, axis: Id, bytes: [u8], locks: [Bool]) fails Problem {
   require @item(axis).is_axis()
   claim if fails {
     identical(self, old self)
@@ -226,7 +227,9 @@ fn Image.move_axis(edit self, axis: Id, bytes: [u8]) fails Problem {
     if id == axis {
       patches.push(Patch { id, bytes })
     } else if item.uses_axis(axis) {
-      patches.push(Patch { id, bytes: @resampled(item, @grid_with(item, axis, bytes)) })
+      moved = @resampled(item, @grid_with(item, axis, bytes))
+      if locks[id] and moved != @bytes_of(item) { fail item.problem(:locked) }
+      patches.push(Patch { id, bytes: moved })
     }
   }
 

@@ -36,7 +36,8 @@ pub fn Tune.new(take layout: Layout, take bytes: List<u8>) -> Tune fails Problem
 
 // Stores one physical value, as the nearest step that is within the item's limits. `at` is [] for a
 // constant, [point] for an axis or a curve, and [row, column] for a map. Moving a point of an axis
-// resamples every table that uses it. A refused edit changes nothing.
+// resamples every table that uses it, and is refused if that would change a locked one. A refused
+// edit changes nothing.
 pub fn Tune.set(edit self, name: Str, value: F64, at: [Int] = []) fails Problem {
   claim if fails { identical(self, old self) }
   claim if succeeds {
@@ -52,7 +53,7 @@ pub fn Tune.set(edit self, name: Str, value: F64, at: [Int] = []) fails Problem 
 
   claim if fails and @working.layout.find(name) is some(id) { @working.cannot_set(id, at, value) }
 
-  @working.set(@unlocked_id(name), at, value)
+  @working.set(@unlocked_id(name), at, value, @locks)
 }
 
 // Stores all of an item's values, as `set` stores one. A map's go row by row, whichever order
@@ -71,7 +72,7 @@ pub fn Tune.set_values(edit self, name: Str, values: [F64]) fails Problem {
   }
 
   id = @unlocked_id(name)
-  @working.replace(id, @working.item(id).encode(values))
+  @working.replace(id, @working.item(id).encode(values), @locks)
 }
 
 // Returns the names of the items whose bytes differ from the reference, in order of address.
@@ -121,7 +122,7 @@ pub fn Tune.revert(edit self, name: Str) fails Problem {
   id = @unlocked_id(name)
   item = @working.item(id)
   bytes = @reference.resampled(item, @working.grid(item))
-  @working.replace(id, bytes)
+  @working.replace(id, bytes, @locks)
 }
 
 // Makes the working image a copy of the reference.

@@ -1,7 +1,7 @@
 // The cases that came with the request for locks, and what a lock means for a table and its axes.
 
 import calibration { Problem, Tune }
-import ./planning { controller, factory, shown }
+import ./planning { controller, factory, shown, with_new_speeds }
 
 // Expects a call to be refused because of an item's lock, and to change nothing.
 fn expect_stopped_by(item: Str, tune: Tune, call: fn(edit Tune) fails Problem) {
@@ -71,4 +71,33 @@ test "a transfer is refused by the lowest lock in its target, and carries no loc
   report = second.transfer_from(first.working)
   expect report.entries.size == 5 and report.entries.all(entry => entry.outcome is :copied)
   expect second.working.get("gain") == 3.0 and second.locked() == []
+}
+
+test "an axis can't be set if that would change a locked table" {
+  var tune = controller(factory())
+  tune.set("assist", 7.0, [1, 0])
+  name = each("damping", "assist")
+  tune.lock(name)
+  expect_stopped_by(name, tune, t => t.set("speed", 60.0, [1]))
+  expect_stopped_by(name, tune, t => t.set_values("speed", [0.0, 100.0, 130.0, 160.0]))
+}
+
+test "an axis can't be reverted if that would change a locked table" {
+  var tune = with_new_speeds()
+  tune.lock("damping")
+  expect_stopped_by("damping", tune, t => t.revert("speed"))
+}
+
+test "an axis still moves if resampling leaves its locked tables as they are" {
+  var tune = controller(factory())
+  tune.lock("assist")
+  tune.set("speed", 60.0, [1])
+  expect tune.changed() == ["speed", "damping"]
+  tune.revert("speed")
+  expect tune.changed() == []
+
+  tune.lock("damping")
+  tune.set("speed", 40.0, [1])
+  tune.set("speed", 200.0, [3])
+  expect tune.working.values("damping") == [10.0, 20.0, 30.0, 40.0]
 }
