@@ -155,6 +155,12 @@ internal fn Image.resampled(self, item: Item, grid: Grid) -> List<u8> fails Prob
   item.encode_resampled(item.values(@bytes_of(item)), current, grid)
 }
 
+// Whether an item would have the same bytes if its axes had these points.
+internal fn Image.is_unchanged_at(self, item: Item, grid: Grid) -> Bool {
+  moved = @resampled(item, grid) catch _ { return false }
+  moved == @bytes_of(item)
+}
+
 // Whether these bytes have an item's values from this image, at the given points. They are its
 // exact bytes if it has those points already.
 internal spec fn Image.gives(self, item: Item, grid: Grid, bytes: [u8]) -> Bool {

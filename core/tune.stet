@@ -5,6 +5,7 @@ import ./item { Id }
 import ./layout { Layout }
 import ./problem { Problem }
 import ./report { Report }
+import ./revert { reverted }
 import ./transfer { transfer }
 import ./transfer_rules {
   is_accounted_for, is_only_moved, is_true_report, keeps_if_unchanged, keeps_other_bytes,
@@ -125,11 +126,13 @@ pub fn Tune.revert(edit self, name: Str) fails Problem {
   @working.replace(id, bytes, @locks)
 }
 
-// Makes the working image a copy of the reference.
-pub fn Tune.revert_all(edit self) {
-  claim identical(@working, old @reference)
+// Reverts every item but the locked ones, and any axis whose revert would change a locked table.
+// The other tables of an axis that stays are resampled onto its points, as `revert` does. It fails,
+// and changes nothing, only if that would give one of them a value outside its limits.
+pub fn Tune.revert_all(edit self) fails Problem {
+  claim if not @locks.has(true) { succeeds and identical(@working, old @reference) }
 
-  @working = @reference
+  @working = reverted(@working, @reference, @locks)
 }
 
 // Makes the reference a copy of the working image.

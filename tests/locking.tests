@@ -1,7 +1,7 @@
 // The cases that came with the request for locks, and what a lock means for a table and its axes.
 
-import calibration { Problem, Tune }
-import ./planning { controller, factory, shown, with_new_speeds }
+import calibration { OutOfRange, Problem, Tune }
+import ./planning { controller, factory, factory_with, shown, with_new_speeds }
 
 // Expects a call to be refused because of an item's lock, and to change nothing.
 fn expect_stopped_by(item: Str, tune: Tune, call: fn(edit Tune) fails Problem) {
@@ -100,4 +100,73 @@ test "an axis still moves if resampling leaves its locked tables as they are" {
   tune.set("speed", 40.0, [1])
   tune.set("speed", 200.0, [3])
   expect tune.working.values("damping") == [10.0, 20.0, 30.0, 40.0]
+}
+
+test "reverting everything passes over a locked item" {
+  var tune = controller(factory())
+  tune.set("gain", 3.0)
+  tune.set("damping", 12.0, [0])
+  tune.set("assist", 7.0, [0, 0])
+  tune.lock("damping")
+  tune.revert_all()
+  expect tune.working.get("gain") == 2.55
+  expect tune.working.values("assist") == List.filled(8, 5.0)
+  expect tune.working.values("damping") == [12.0, 20.0, 30.0, 40.0]
+  expect tune.locked() == ["damping"] and tune.changed() == ["damping"]
+}
+
+test "reverting everything resamples the tables of a locked axis onto its points" {
+  var tune = with_new_speeds()
+  tune.set_values("damping", [1.0, 2.0, 3.0, 4.0])
+  tune.lock("speed")
+  tune.revert_all()
+  expect tune.working.values("speed") == [0.0, 100.0, 130.0, 160.0]
+  expect tune.working.values("damping") == [10.0, 35.0, 40.0, 40.0]
+}
+
+test "reverting everything leaves a locked table on the axis that it was tuned for" {
+  var tune = with_new_speeds()
+  tune.set("gain", 3.0)
+  tune.set("torque", 20.0, [1])
+  tune.set("assist", 7.0, [0, 0])
+  tune.lock("damping")
+  tune.revert_all()
+  expect tune.working.bytes == with_new_speeds().working.bytes
+  expect tune.locked() == ["damping"] and tune.changed() == ["speed", "damping"]
+}
+
+test "a locked map holds back only the axes that it needs" {
+  (values, changed) = each(
+    ([5, 5, 5, 5, 5, 5, 5, 5], "gain"),
+    ([0, 0, 10, 10, 20, 20, 30, 30], "gain speed damping assist"),
+    ([0, 10, 0, 10, 0, 10, 0, 10], "gain torque assist"),
+    ([0, 10, 10, 20, 20, 30, 30, 40], "gain speed torque damping assist"),
+  )
+
+  var tune = with_new_speeds()
+  tune.set("gain", 3.0)
+  tune.set("torque", 20.0, [1])
+  tune.set_values("assist", values.map(value => F64(value)))
+  for name in ["gain", "assist"] { tune.lock(name) }
+  tune.revert_all()
+  expect tune.changed().join(" ") == changed
+  expect tune.working.values("assist") == values.map(value => F64(value))
+}
+
+test "nothing is reverted if a table can't be resampled onto a locked axis" {
+  var tune = controller(factory_with(0x1011, [200]))
+  tune.set("damping", 40.0, [3])
+  tune.set("speed", 60.0, [1])
+  tune.set("gain", 3.0)
+  tune.lock("speed")
+  before = copy tune.working.bytes
+  expect tune.revert_all() fails Problem {
+    item: "damping",
+    reason: :out_of_range(OutOfRange { at: [3], .. }),
+  }
+
+  expect tune.working.bytes == before
+  tune.lock("damping")
+  tune.revert_all()
+  expect tune.changed() == ["speed", "damping"]
 }
