@@ -2,6 +2,7 @@
 
 import calibration { OutOfRange, Problem, Tune }
 import ./planning { controller, factory, factory_with, shown, with_new_speeds }
+import ./steering
 
 // Expects a call to be refused because of an item's lock, and to change nothing.
 fn expect_stopped_by(item: Str, tune: Tune, call: fn(edit Tune) fails Problem) {
@@ -169,4 +170,25 @@ test "nothing is reverted if a table can't be resampled onto a locked axis" {
   tune.lock("damping")
   tune.revert_all()
   expect tune.changed() == ["speed", "damping"]
+}
+
+// The map survives the revert of both its axes, whose effects round away together, but not that of
+// torque alone. The curve comes after it in memory, so the map is looked at first.
+test "an axis that stays for one locked table can make another need its other axis" {
+  var items = controller(factory()).working.layout.definitions()
+  items[3].address = 0x101a
+  var tune = steering.open(items, factory() + [10, 20, 30, 40])
+  tune.set("speed", 50.0, [1])
+  tune.set("torque", 20.0, [1])
+  tune.set_values("assist", [12.0, 12.0, 10.0, 11.0, 5.0, 5.0, 5.0, 5.0])
+  tune.lock("assist")
+
+  var without_curve = copy tune
+  without_curve.revert_all()
+  expect without_curve.changed() == ["assist"]
+
+  tune.set("damping", 90.0, [1])
+  tune.lock("damping")
+  tune.revert_all()
+  expect tune.changed() == ["speed", "torque", "assist", "damping"]
 }

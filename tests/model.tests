@@ -66,6 +66,16 @@ pub fn expect_kept(before: Firmware, after: Firmware, item: Definition) {
   }
 }
 
+// Whether resampling onto the planned points may give a table other words, or be refused.
+pub fn may_change(before: Firmware, planned: Firmware, table: Definition) -> Bool {
+  wanted = moved(before, planned, table) else return false
+  any index, word in before.words(table) {
+    [wanted[index].low, wanted[index].high].any(end => {
+      step_for(table, end, wanted[index].slack).map(step => Int(bits_at(table, step))) != word
+    })
+  }
+}
+
 // Whether a refusal names a cell that really can't hold its value.
 pub fn blames_cell(
   problem: Problem,
@@ -131,7 +141,7 @@ pub fn any_firmware(edit rng: Rng, is_realistic: Bool, earlier: [Definition]) ->
 }
 
 // Favors the values that are hard to get right: limits, ties, and the floats beside those.
-fn awkward_value(edit rng: Rng, item: Definition) -> F64 {
+pub fn awkward_value(edit rng: Rng, item: Definition) -> F64 {
   typical = typical_value(edit rng, item)
   step = rough_step(item, typical)
   tie = reading(item, (number_at(item, step) + number_at(item, step + 1)) / 2.0)
