@@ -99,4 +99,28 @@ fn main() {
     check(report.left_behind().is_empty(), what)
     for index in 0..maps { check(next.working.values("map {index}") == slope(7), what) }
   }
+
+  check_locks(edit tune)
+}
+
+// The speeds have moved, so the one map that's locked holds them back, and the rest are resampled.
+fn check_locks(edit tune: Tune) {
+  last = "map {maps - 1}"
+  timed("lock every constant", () => {
+    for index in 0..constants { tune.lock("constant {index}") }
+  })
+
+  tune.lock(last)
+  check(timed("list the locks", () => tune.locked()).size == constants + 1, "the locks")
+  timed("a million edits beside locks", () => {
+    for count in 0..1_000_000 { tune.set("map 7", 1.0, [count % points, 0]) }
+  })
+
+  timed("revert all but the locked", () => tune.revert_all())
+  check(tune.changed() == ["speed", last], "what stays")
+  check(tune.working.values(last) == slope(7), "the locked map")
+
+  for name in tune.locked() { tune.unlock(name) }
+  timed("revert all", () => tune.revert_all())
+  check(tune.changed().is_empty(), "the last revert")
 }
