@@ -157,6 +157,9 @@ internal fn Image.resampled(self, item: Item, grid: Grid) -> List<u8> fails Prob
 
 // Whether an item would have the same bytes if its axes had these points.
 internal fn Image.is_unchanged_at(self, item: Item, grid: Grid) -> Bool {
+  claim if result { @gives(item, grid, @bytes_of(item)) }
+  claim if grid == @grid(item) { result }
+
   moved = @resampled(item, grid) catch _ { return false }
   moved == @bytes_of(item)
 }
@@ -174,9 +177,11 @@ internal spec fn Image.gives(self, item: Item, grid: Grid, bytes: [u8]) -> Bool 
 // Changes one value. Nothing depends on a constant or a table, so that's done in place.
 // Here and below, `locks` says by id which items are locked.
 internal fn Image.set(edit self, id: Id, at: [Int], value: F64, locks: [Bool]) fails Problem {
+  require locks.size == @layout.items.size
   claim if fails { identical(self, old self) } else { @is_edit_of(old self, id) }
+  claim if not locks[id] { @keeps_locked(old self, locks) }
   claim if succeeds { @has_set(old self, id, at, value) }
-  claim if fails { (old self).cannot_set(id, at, value) }
+  claim if fails { (old self).cannot_set(id, at, value, locks) }
 
   item = @layout.items[id]
   (row, column) = item.cell_at(at)
@@ -192,27 +197,30 @@ internal fn Image.set(edit self, id: Id, at: [Int], value: F64, locks: [Bool]) f
 
 // Replaces all of an item's bytes.
 internal fn Image.replace(edit self, id: Id, bytes: [u8], locks: [Bool]) fails Problem {
+  require locks.size == @layout.items.size
   claim if fails {
     identical(self, old self)
   } else {
     @is_edit_of(old self, id) and @bytes_of(@item(id)) == bytes
   }
 
-  claim succeeds == (old self).can_take(id, bytes)
+  claim succeeds == (old self).can_take(id, bytes, locks)
+  claim if not locks[id] { @keeps_locked(old self, locks) }
 
   if @item(id).is_axis() { @move_axis(id, bytes, locks) } else { @put(id, bytes) }
 }
 
 // Every table is worked out before anything is written, so a refusal changes nothing.
 fn Image.move_axis(edit self, axis: Id, bytes: [u8], locks: [Bool]) fails Problem {
-  require @item(axis).is_axis()
+  require @item(axis).is_axis(), locks.size == @layout.items.size
   claim if fails {
     identical(self, old self)
   } else {
     @is_edit_of(old self, axis) and @bytes_of(@item(axis)) == bytes
   }
 
-  claim succeeds == (old self).can_take(axis, bytes)
+  claim succeeds == (old self).can_take(axis, bytes, locks)
+  claim if not locks[axis] { @keeps_locked(old self, locks) }
 
   @item(axis).check_increasing(bytes)
   var patches = List<Patch>()
@@ -221,6 +229,7 @@ fn Image.move_axis(edit self, axis: Id, bytes: [u8], locks: [Bool]) fails Proble
       patch.id < id
         and @accepts(patch.id, patch.bytes)
         and (patch.id == axis or @item(patch.id).uses_axis(axis))
+        and (patch.id == axis or not locks[patch.id] or patch.bytes == @bytes_of(@item(patch.id)))
     }
 
     invariant id <= axis or any patch in patches { patch.id == axis and patch.bytes == bytes }
@@ -288,6 +297,13 @@ internal spec fn Image.is_edit_of(self, before: Image, id: Id) -> Bool {
     }
 }
 
+// Whether each locked item has the bytes that it had before.
+internal spec fn Image.keeps_locked(self, before: Image, locks: [Bool]) -> Bool {
+  identical(@layout, before.layout) and every id, item in @layout.items {
+    if locks[id] { @bytes_of(item) == before.bytes_of(item) }
+  }
+}
+
 // Whether the cell at a position has been given a value, and the item's other cells are as before.
 internal spec fn Image.has_set(self, before: Image, id: Id, at: [Int], value: F64) -> Bool {
   item = @item(id)
@@ -296,14 +312,14 @@ internal spec fn Image.has_set(self, before: Image, id: Id, at: [Int], value: F6
 }
 
 // Whether the position is wrong, the value has no word, or an axis can't take the new point.
-internal spec fn Image.cannot_set(self, id: Id, at: [Int], value: F64) -> Bool {
+internal spec fn Image.cannot_set(self, id: Id, at: [Int], value: F64, locks: [Bool]) -> Bool {
   item = @item(id)
   item.cell_at(at) fails
     or item.encoding.encode(value) is none
     or (item.cell_at(at) returns (row, column) and any bytes: List<u8> {
       bytes.size == item.end - item.start
         and item.is_set(bytes, @bytes_of(item), row, column, value)
-        and not @can_take(id, bytes)
+        and not @can_take(id, bytes, locks)
     })
 }
 
@@ -313,11 +329,14 @@ internal spec fn Image.follows(self, item: Item, bytes: [u8], axis: Id, axis_byt
 }
 
 // Whether an item may be given these bytes. An axis has to increase, and each of its tables has to
-// be able to follow.
-internal spec fn Image.can_take(self, id: Id, bytes: [u8]) -> Bool {
+// be able to follow, which a locked one can only do by staying as it is.
+internal spec fn Image.can_take(self, id: Id, bytes: [u8], locks: [Bool]) -> Bool {
   not @item(id).is_axis()
-    or (@item(id).is_increasing(bytes) and every item in @layout.items {
-      if item.uses_axis(id) { @resampled(item, @grid_with(item, id, bytes)) succeeds }
+    or (@item(id).is_increasing(bytes) and every user, item in @layout.items {
+      if item.uses_axis(id) {
+        @resampled(item, @grid_with(item, id, bytes)) returns moved
+          and (not locks[user] or moved == @bytes_of(item))
+      }
     })
 }
 

@@ -1,7 +1,9 @@
 // Reverts all of an image but its locked items. A table's values only mean something at its axes'
 // points, so a lock on either one has a bearing on the other.
 
-import ./image { Image, Patch }
+part proofs/revert
+
+import ./image { Image, Patch, is_in_order }
 import ./item { Id, Item }
 import ./problem { Problem }
 import ./resample { Grid }
@@ -9,32 +11,98 @@ import ./resample { Grid }
 // Returns the reference, apart from the items that have to stay as they are in the working image.
 // The tables of an axis that stays are resampled onto its points, and it fails if one can't be.
 pub fn reverted(working: Image, reference: Image, locks: [Bool]) -> Image fails Problem {
+  proved require are_alike(working, reference, locks)
+  claim if succeeds { result.keeps_locked(working, locks) }
+  claim if succeeds { is_revert(result, working, reference, locks) }
+  claim if fails { has_moved_axis_under_lock(working, reference, locks) }
+  claim if not locks.has(true) { succeeds and identical(result, reference) }
+
   if not locks.has(true) { return reference }
 
   stays = staying(working, reference, locks)
+  image = mixed(working, reference, stays)
+  prove every id, item in working.layout.items {
+    identical(image.grid(item), grid_after(working, reference, item, stays))
+  } by {
+    ends_up_with_grid(working, reference, image, stays, id)
+  }
+
+  image
+}
+
+// Returns the reference with the working image's bytes for the items that stay, and with its other
+// tables at the points that their axes then have.
+fn mixed(working: Image, reference: Image, stays: [Bool]) -> Image fails Problem {
+  proved require are_alike(working, reference, stays)
+  claim if succeeds { identical(result.layout, working.layout) }
+  claim if succeeds {
+    every id, item in working.layout.items {
+      is_mixed(working, reference, stays, id, result.bytes_of(item))
+    }
+  }
+
+  claim if fails {
+    any id, item in working.layout.items {
+      not stays[id] and uses_moved_axis(working, reference, item, stays)
+    }
+  }
+
   var patches = List<Patch>()
   for id, item in working.layout.items {
+    invariant every patch in patches {
+      patch.id < id
+        and reference.accepts(patch.id, patch.bytes)
+        and (stays[patch.id] or working.item(patch.id).is_table())
+    }
+
+    invariant is_in_order(patches)
+    invariant every done in 0..id {
+      not (stays[done] or working.item(done).is_table()) or any patch in patches {
+        patch.id == done and is_mixed(working, reference, stays, done, patch.bytes)
+      }
+    }
+
     if stays[id] {
       patches.push(Patch { id, bytes: working.bytes_of(item) })
     } else if item.is_table() {
       grid = grid_after(working, reference, item, stays)
+      proof keeps_grid(working, reference, stays, id)
       patches.push(Patch { id, bytes: reference.resampled(item, grid) })
     }
   }
 
   var image = copy reference
   image.apply(patches)
+  prove every id, item in working.layout.items {
+    stays[id] or item.is_table() or image.bytes_of(item) == reference.bytes_of(item)
+  }
+
   image
 }
 
 // Says by id which items stay: the locked ones, and each axis that a locked table needs.
 fn staying(working: Image, reference: Image, locks: [Bool]) -> List<Bool> {
+  proved require are_alike(working, reference, locks)
+  claim adds_only_axes(working, locks, result)
+  claim every id, item in working.layout.items {
+    if locks[id] and item.is_table() { survives(working, reference, item, result) }
+  }
+
   var stays = copy locks
 
   // An axis that stays for one table changes the points of the others, so they're looked at again.
   loop {
+    invariant adds_only_axes(working, locks, stays)
+
     var is_settled = true
     for id, item in working.layout.items {
+      invariant adds_only_axes(working, locks, stays)
+      invariant not is_settled or every done in 0..id {
+        if locks[done] and working.item(done).is_table() {
+          survives(working, reference, working.item(done), stays)
+        }
+      }
+
       if locks[id] and needed_axis(working, reference, item, stays) is some(axis) {
         stays[axis] = true
         is_settled = false
@@ -47,6 +115,13 @@ fn staying(working: Image, reference: Image, locks: [Bool]) -> List<Bool> {
 
 // Returns one more axis that has to stay, if an item would change otherwise.
 fn needed_axis(working: Image, reference: Image, item: Item, stays: [Bool]) -> Id? {
+  proved require are_alike(working, reference, stays) and working.has(item)
+  claim if result is some(axis) {
+    item.uses_axis(axis)
+  } else {
+    not item.is_table() or survives(working, reference, item, stays)
+  }
+
   column_axis = try item.column_axis
   var grid = grid_after(working, reference, item, stays)
   if working.is_unchanged_at(item, grid) { return none }
@@ -57,8 +132,47 @@ fn needed_axis(working: Image, reference: Image, item: Item, stays: [Bool]) -> I
 
 // Returns the points that an item's axes have once those that don't stay are reverted.
 fn grid_after(working: Image, reference: Image, item: Item, stays: [Bool]) -> Grid {
+  proved require are_alike(working, reference, stays) and working.has_axes_of(item)
+  claim never panics
+  claim terminates
+
   item.grid(id => {
     axis = working.item(id)
     axis.values(if stays[id] { working.bytes_of(axis) } else { reference.bytes_of(axis) })
   })
+}
+
+spec fn are_alike(working: Image, reference: Image, locks: [Bool]) -> Bool {
+  identical(working.layout, reference.layout) and locks.size == working.layout.items.size
+}
+
+// Whether an item is locked, or is an axis of a locked table.
+spec fn is_under_lock(image: Image, id: Id, locks: [Bool]) -> Bool {
+  locks[id] or any user, item in image.layout.items { locks[user] and item.uses_axis(id) }
+}
+
+// Whether each item has the reference's values or, if a lock bears on it, the working image's.
+// Either way a table has them at the points that its axes end up with, so none is left on the wrong
+// axes.
+pub spec fn is_revert(after: Image, working: Image, reference: Image, locks: [Bool]) -> Bool {
+  identical(after.layout, working.layout) and every id, item in after.layout.items {
+    bytes = after.bytes_of(item)
+    if item.is_table() {
+      (if locks[id] { working } else { reference }).gives(item, after.grid(item), bytes)
+    } else {
+      (not locks[id] and bytes == reference.bytes_of(item))
+        or (is_under_lock(working, id, locks) and bytes == working.bytes_of(item))
+    }
+  }
+}
+
+// Whether a table that isn't locked uses an axis that has moved, and that a lock bears on.
+pub spec fn has_moved_axis_under_lock(working: Image, reference: Image, locks: [Bool]) -> Bool {
+  any user, item in working.layout.items {
+    not locks[user] and any id, axis in working.layout.items {
+      item.uses_axis(id)
+        and working.bytes_of(axis) != reference.bytes_of(axis)
+        and is_under_lock(working, id, locks)
+    }
+  }
 }

@@ -5,7 +5,7 @@ import ./item { Id }
 import ./layout { Layout }
 import ./problem { Problem }
 import ./report { Report }
-import ./revert { reverted }
+import ./revert { has_moved_axis_under_lock, is_revert, reverted }
 import ./transfer { transfer }
 import ./transfer_rules {
   is_accounted_for, is_only_moved, is_true_report, keeps_if_unchanged, keeps_other_bytes,
@@ -21,6 +21,10 @@ pub type Tune {
 }
   claim identical(@working.layout, @reference.layout)
   claim every pub method except [keep_as_reference] { identical(@reference, old @reference) }
+  claim @locks.size == @working.layout.items.size
+  claim every pub method except [lock, unlock] { @locks == old @locks }
+  // No call changes the bytes of a locked item.
+  claim every pub method { @working.keeps_locked(old @working, old @locks) }
 
 // Both images start as `bytes`, whose first byte is at the description's base address. It fails if
 // an item goes past their end, or if an axis in them isn't strictly increasing.
@@ -29,6 +33,7 @@ pub fn Tune.new(take layout: Layout, take bytes: List<u8>) -> Tune fails Problem
     result.working.bytes == bytes
       and result.reference.bytes == bytes
       and identical(result.working.layout.items, layout.items)
+      and not result.locks.has(true)
   }
 
   opened = image.open(layout, bytes)
@@ -43,16 +48,20 @@ pub fn Tune.set(edit self, name: Str, value: F64, at: [Int] = []) fails Problem 
   claim if fails { identical(self, old self) }
   claim if succeeds {
     @working.layout.find(name) is some(id)
+      and not @locks[id]
       and @working.is_edit_of(old @working, id)
       and @working.has_set(old @working, id, at, value)
   }
 
   claim if @working.layout.find(name) is some(id) and not @working.item(id).is_axis() {
     item = @working.item(id)
-    succeeds == (item.cell_at(at) succeeds and item.encoding.encode(value) is not none)
+    succeeds
+      == (not @locks[id] and item.cell_at(at) succeeds and item.encoding.encode(value) is not none)
   }
 
-  claim if fails and @working.layout.find(name) is some(id) { @working.cannot_set(id, at, value) }
+  claim if fails and @working.layout.find(name) is some(id) {
+    @locks[id] or @working.cannot_set(id, at, value, @locks)
+  }
 
   @working.set(@unlocked_id(name), at, value, @locks)
 }
@@ -63,13 +72,16 @@ pub fn Tune.set_values(edit self, name: Str, values: [F64]) fails Problem {
   claim if fails { identical(self, old self) }
   claim if succeeds {
     @working.layout.find(name) is some(id)
+      and not @locks[id]
       and @working.is_edit_of(old @working, id)
       and @working.item(id).holds(@working.bytes_of(@working.item(id)), values)
   }
 
-  claim if @working.layout.find(name) is some(id) and @working.item(id).can_hold(values) {
+  claim if @working.layout.find(name) is some(id)
+      and not @locks[id]
+      and @working.item(id).can_hold(values) {
     @working.item(id).encode(values) returns bytes
-      and succeeds == (old @working).can_take(id, bytes)
+      and succeeds == (old @working).can_take(id, bytes, @locks)
   }
 
   id = @unlocked_id(name)
@@ -96,7 +108,9 @@ pub fn Tune.changed(self) -> List<Text> {
 pub fn Tune.revert(edit self, name: Str) fails Problem {
   claim if fails { identical(self, old self) }
   claim if succeeds {
-    @working.layout.find(name) is some(id) and @working.is_edit_of(old @working, id)
+    @working.layout.find(name) is some(id)
+      and not @locks[id]
+      and @working.is_edit_of(old @working, id)
   }
 
   claim if @working.layout.find(name) is some(id) {
@@ -104,19 +118,21 @@ pub fn Tune.revert(edit self, name: Str) fails Problem {
     if item.is_table() {
       fails or @reference.gives(item, (old @working).grid(item), @working.bytes_of(item))
     } else {
-      (fails and item.is_axis())
+      (fails and (item.is_axis() or @locks[id]))
         or (succeeds and @working.bytes_of(item) == @reference.bytes_of(item))
     }
   }
 
-  // It's refused only if a table can't be resampled.
+  // It's refused only by a lock, or if a table can't be resampled.
   claim if @working.layout.find(name) is some(id) {
     item = @working.item(id)
     succeeds
-      == if item.is_table() {
+      == if @locks[id] {
+        false
+      } else if item.is_table() {
         @reference.resampled(item, (old @working).grid(item)) succeeds
       } else {
-        (old @working).can_take(id, @reference.bytes_of(item))
+        (old @working).can_take(id, @reference.bytes_of(item), @locks)
       }
   }
 
@@ -130,6 +146,9 @@ pub fn Tune.revert(edit self, name: Str) fails Problem {
 // The other tables of an axis that stays are resampled onto its points, as `revert` does. It fails,
 // and changes nothing, only if that would give one of them a value outside its limits.
 pub fn Tune.revert_all(edit self) fails Problem {
+  claim if fails { identical(self, old self) }
+  claim if succeeds { is_revert(@working, old @working, @reference, @locks) }
+  claim if fails { has_moved_axis_under_lock(old @working, @reference, @locks) }
   claim if not @locks.has(true) { succeeds and identical(@working, old @reference) }
 
   @working = reverted(@working, @reference, @locks)
@@ -149,8 +168,10 @@ pub fn Tune.transfer_from(edit self, source: Image) -> Report fails Problem {
   claim if fails { identical(self, old self) }
   claim keeps_other_bytes(old @working, @working)
 
-  // Firmware whose tables were only rearranged is never refused.
-  claim if fails {
+  claim if @locks.has(true) { fails }
+
+  // Without locks, firmware whose tables were only rearranged is never refused.
+  claim if fails and not @locks.has(true) {
     any item in @working.layout.items {
       item.is_table() and not is_only_moved(source, @working, item)
     }
@@ -176,12 +197,33 @@ pub fn Tune.transfer_from(edit self, source: Image) -> Report fails Problem {
 }
 
 // Keeps an item's bytes in the working image as they are now, until it's unlocked.
-pub fn Tune.lock(edit self, name: Str) fails Problem { @locks[@working.id_of(name)] = true }
+pub fn Tune.lock(edit self, name: Str) fails Problem {
+  claim succeeds == (@working.layout.find(name) is not none)
+  claim @has_set_lock(old self, name, true)
 
-pub fn Tune.unlock(edit self, name: Str) fails Problem { @locks[@working.id_of(name)] = false }
+  @locks[@working.id_of(name)] = true
+}
+
+pub fn Tune.unlock(edit self, name: Str) fails Problem {
+  claim succeeds == (@working.layout.find(name) is not none)
+  claim @has_set_lock(old self, name, false)
+
+  @locks[@working.id_of(name)] = false
+}
+
+// Whether any item of this name is locked or unlocked as given, and all else is as it was.
+spec fn Tune.has_set_lock(self, before: Tune, name: Str, is_locked: Bool) -> Bool {
+  identical(@working, before.working)
+    and identical(@reference, before.reference)
+    and every id, item in @working.layout.items {
+      @locks[id] == if item.name() == name { is_locked } else { before.locks[id] }
+    }
+}
 
 // Returns the names of the locked items, in order of address.
 pub fn Tune.locked(self) -> List<Text> {
+  claim every id, item in @working.layout.items { result.has(item.name()) == @locks[id] }
+
   var names = List<Text>()
   for id, item in @working.layout.items {
     if @locks[id] { names.push(item.name()) }
