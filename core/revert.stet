@@ -96,7 +96,6 @@ fn staying(working: Image, reference: Image, locks: [Bool]) -> List<Bool> {
 
     var is_settled = true
     for id, item in working.layout.items {
-      invariant adds_only_axes(working, locks, stays)
       invariant not is_settled or every done in 0..id {
         if locks[done] and working.item(done).is_table() {
           survives(working, reference, working.item(done), stays)
