@@ -58,8 +58,9 @@ with the item and the reason.
 | `tune.working`, `tune.reference` | Each has `get(name, at)`, `values(name)`, `shape(name)`, `bytes` and `layout.definitions()`. |
 | `set(name, value, at)`, `set_values(name, values)` | Store one value or all of an item's, as the nearest steps within the limits. |
 | `changed()` | Lists the items that differ from the reference. |
-| `revert(name)`, `revert_all()` | Go back to the reference. |
+| `revert(name)`, `revert_all()` | Go back to the reference. `revert_all` passes over locked items. |
 | `keep_as_reference()` | Makes the working image the reference. |
+| `lock(name)`, `unlock(name)`, `locked()` | Protect an item's working values, end that, and list the locked items in order of address. |
 | `tune.working.plan_for(car, max_write)` | Returns the batches of writes that bring a running car to that image. The reference has it too. |
 | `transfer_from(image)` | Carries another firmware's values into the working image, and returns a `Report`. |
 
@@ -75,6 +76,25 @@ A report has an entry for each item of either firmware:
 | `resampled` | The table's axes have other points now, so it was read at those. |
 | `added` | It's new, and keeps the new firmware's values. As a table, it follows its tuned axes. |
 | `left_behind` | It could not follow, and the entry says why. If it still exists, it's treated like a new item. |
+
+## Locking what's signed off
+
+```stet
+tune.lock("damping")
+tune.set("damping", 4.0, at: [0]) catch problem { Console.print("{problem}") }  // damping is locked
+tune.revert_all()  // Throws away the experiments, and keeps damping.
+```
+
+Setting or reverting a locked item is refused with the reason `locked`, and so is any transfer into a
+tune that has a lock. Locks aren't stored anywhere, and a tune opens with none.
+
+A table's values only mean something at its axes' points, so a lock reaches a little further:
+- Setting or reverting an axis is refused if resampling would change a locked table, which the refusal
+  names. To stop the axis from moving at all, lock it too.
+- `revert_all` leaves such an axis where it is, and `changed()` still lists it.
+- If an axis stays, for that reason or by its own lock, `revert_all` gives its other tables the reference's
+  values at the points that it has now. If one of those would be outside its limits, `revert_all` is
+  refused and changes nothing. Lock that table, or unlock what holds the axis.
 
 ## Sending a tune to the running car
 
@@ -112,21 +132,34 @@ Of images and edits:
 - `set` and `set_values` accept only values within the limits, and the words that they store read as
   values within the limits. `set` leaves the item's other cells alone. For whole-number storage, the
   limits are exactly the description's.
-- An edit of a constant or a table is accepted if its position and count are right and a step was found
-  for each value. So is an edit of an axis, if the stored points increase and its tables can follow.
+- An edit of an unlocked constant or table is accepted if its position and count are right and a step was
+  found for each value. So is an edit of an unlocked axis, if the stored points increase and its tables
+  can follow, which for a locked table means that resampling gives the bytes that it has.
 - When `set`, `set_values` or `revert` changes an axis, every table that names it is resampled from the
   points that its axes had to the points that they now have. It gets either the same bytes or only values
   within the limits. No byte changes outside the edited item and those tables.
 - A revert gives a constant or an axis the reference's exact bytes. It gives a table those bytes too if
   its points are the reference's, and otherwise their resampled version. An item's revert is refused
-  only if a table can't be resampled. `revert_all` and `keep_as_reference` copy the whole image, and
-  `changed` has an item's name just if its bytes differ.
+  only if it's locked, or a table can't follow. `keep_as_reference` copies the whole image, and so does
+  `revert_all` if nothing is locked. `changed` has an item's name just if its bytes differ.
 - `get` and `values` read the same cells that edits store, and refuse only a wrong name or position.
 - Only `keep_as_reference` changes the reference image.
 - A layout has an item for each definition, at its address, and with as many rows and columns as it
   gives. Items never overlap, and each name finds its own item.
-- A transfer changes no byte that is outside the items. It's never refused if each table of the new
-  firmware is defined as it was, and so are its axes.
+- A transfer changes no byte that is outside the items. It's never refused if nothing is locked and each
+  table of the new firmware is defined as it was, and so are its axes.
+
+Of locks:
+- No call changes the bytes of a locked item in the working image.
+- A tune opens with no locks. `lock` and `unlock` change just the named item's lock and neither image,
+  and refuse only an unknown name. No other call changes a lock, and `locked` has an item's name just if
+  it's locked.
+- Setting or reverting a locked item is refused, and so is a transfer into a tune that has a lock.
+- After `revert_all`, each unlocked constant and axis has the reference's bytes, except that an axis of a
+  locked table may have stayed as it was. Each unlocked table has the reference's values at the points
+  that it now has. A locked table has the same points, or ones at which resampling gives the same bytes.
+- `revert_all` is refused only if an unlocked table uses an axis that has moved, and that is locked or has
+  a locked table.
 
 Of a call of `transfer_from` that succeeds (core/transfer_rules.stet has the rules in full):
 - An item keeps its exact stored values if its definition and those of its axes are equal in the two
@@ -160,6 +193,9 @@ The claims call the code that reads and resamples values, and say nothing about 
   Resampling is done in F64, so its errors can still decide a tie between two large 32-bit numbers.
 - That a sound description and a sound image are accepted.
 - That a transfer with new or redefined tables fails only when one of them can't follow its axes.
+- That `revert_all` leaves an unlocked axis only if a locked table needs it, that it's refused only if a
+  table really can't be resampled, and that with locks it spares the bytes between items. The order of
+  `locked()`, and that a lock's refusal has the reason `locked`.
 - That a plan has the fewest writes, where each begins and ends, that no byte is written twice, that only
   tied items share a batch, and the order of batches, of their items and of a table's writes.
 - Which reason a plan's refusal gives, which item, cell or address any refusal names, the wording of
@@ -170,13 +206,15 @@ factors, limits between steps, numbers of every size and values outside their li
 says which calls have to be accepted, which step each cell has to get, and what the report has to say.
 Other tests draw floats with offsets, and tunes that land exactly on a new limit. Plans for random
 cars are compared with a slow model, and sent in shuffled batches, with a new plan after every write.
+Locks are mixed with the other calls at random, and each edit is compared with that of a twin with none.
 Indexes and integer arithmetic that aren't proved are checked at run time.
 
 ## Speed
 
 test/large.stet times a 2 MB image with 10,000 constants and 1,000 maps of 32 by 32. On one core, an
 edit of a cell took about 40 ns, moving an axis that all the maps share took 30 ms, and a transfer took
-from 4 ms (nothing changed) to 30 ms (everything rescaled).
+from 4 ms (nothing changed) to 30 ms (everything rescaled). Looking for a lock adds about 2 ns to an
+edit, and `revert_all` took 30 ms when a locked map held back the shared axis.
 
 test/large_plan.stet times plans for 2 MB images in which every value has changed. With maps of 32 by 32,
 a plan took 25 ms for writes of 8 bytes and 90 ms for writes of 1. The slowest was two million constants

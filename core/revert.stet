@@ -91,6 +91,7 @@ fn staying(working: Image, reference: Image, locks: [Bool]) -> List<Bool> {
   var stays = copy locks
 
   // An axis that stays for one table changes the points of the others, so they're looked at again.
+  // That ends, since a table never asks for an axis that stays already.
   loop {
     invariant adds_only_axes(working, locks, stays)
 
