@@ -126,15 +126,20 @@ If there's no plan, the call fails with a `Refusal`, which also prints as a sent
 
 ## What's proved
 
+The arithmetic is only tested, and all of these rules rest on it. So it's proved that an edit stores a value
+within the limits, but not that it's the nearest step, or that a good value always finds a step. It's
+proved which tables are resampled and onto which points, but not that the new values are right. The rules
+also say nothing about a call that panics.
+
 Of images and edits:
 - Every axis in a working or reference image is strictly increasing, as it's stored and read.
 - A refused edit, revert or transfer changes nothing.
-- `set` and `set_values` accept only values within the limits, and the words that they store read as
-  values within the limits. `set` leaves the item's other cells alone. For whole-number storage, the
-  limits are exactly the description's.
-- An edit of an unlocked constant or table is accepted if its position and count are right and a step was
-  found for each value. So is an edit of an unlocked axis, if the stored points increase and its tables
-  can follow, which for a locked table means that resampling gives the bytes that it has.
+- `set` and `set_values` accept only values within the limits, and what they store reads back within the
+  limits. For whole-number storage, those are exactly the description's. `set` leaves the item's other
+  cells alone.
+- An edit of an unlocked item is accepted if its position and count are right and a step was found for
+  each value. For an axis, the stored points also have to increase, and its tables have to be able to
+  follow. A locked table can follow only if resampling leaves its bytes as they are.
 - When `set`, `set_values` or `revert` changes an axis, every table that names it is resampled from the
   points that its axes had to the points that they now have. It gets either the same bytes or only values
   within the limits. No byte changes outside the edited item and those tables.
@@ -150,14 +155,16 @@ Of images and edits:
   table of the new firmware is defined as it was, and so are its axes.
 
 Of locks:
-- No call changes the bytes of a locked item in the working image.
+- No call changes the bytes of a locked item in the working image. That doesn't cover a locked table's
+  axes. An edit or a revert can still move them, and so change what the car reads from the table, unless
+  you lock them too.
 - A tune opens with no locks. `lock` and `unlock` change just the named item's lock and neither image,
   and refuse only an unknown name. No other call changes a lock, and `locked` has an item's name just if
   it's locked.
 - Setting or reverting a locked item is refused, and so is a transfer into a tune that has a lock.
-- After `revert_all`, each unlocked constant and axis has the reference's bytes, except that an axis of a
+- After `revert_all`, each unlocked constant and axis has the reference's bytes, except that any axis of a
   locked table may have stayed as it was. Each unlocked table has the reference's values at the points
-  that it now has. A locked table has the same points, or ones at which resampling gives the same bytes.
+  that it now has. A locked table's axes move only if resampling would leave its bytes as they are.
 - `revert_all` is refused only if an unlocked table uses an axis that has moved, and that is locked or has
   a locked table.
 
@@ -165,16 +172,19 @@ Of a call of `transfer_from` that succeeds (core/transfer_rules.stet has the rul
 - An item keeps its exact stored values if its definition and those of its axes are equal in the two
   descriptions, apart from addresses and orders. So does an unchanged table whose axes were redefined,
   if they keep their names and units and get the same points.
-- Each item of the old firmware either has its values in the new image, or is in `left_behind()`. A float
-  that is just past a new limit may count as that limit, but only if the limit rounds to it.
+- Each item of the old firmware is copied, converted or resampled, or else is in `left_behind()`. Coarser
+  steps or fewer points can lose much of a tune without putting the item in that list, so read the
+  `converted` and `resampled` entries too.
+- A float that is just past a new limit may count as that limit, but only if the limit rounds to it.
 - The report has an entry for each item of either firmware, and each outcome is true of the bytes and
   the axis points that its item ends up with. `converted` gives the largest rounding of any cell, and a
   table that follows is `resampled` just if its points have changed.
 - An item is left behind only if it was removed, or its shape, unit or axes really differ, or no step
-  was found for one of its values, or its points would no longer increase. It then keeps the new
-  firmware's values, as an added item does, resampled if its axes have moved.
+  was found for one of its values, or its points would no longer increase. Like an added item, it then
+  keeps the values that the working image had before the transfer, resampled if its axes have moved.
 
-Of `plan_for`, if the car takes each batch's writes in order (core/sending.stet has the rules in full):
+Of `plan_for`, if the car takes each write whole and each batch's writes in order, and nothing else changes
+its bytes after you read them (core/sending.stet has the rules in full):
 - After all of the writes, the car holds exactly the image.
 - After any write, every axis in the car is finite and strictly increasing, and each value is either the
   one that it had or the image's. Planning again from there, with the same size of write, is never refused.
@@ -184,8 +194,6 @@ Of `plan_for`, if the car takes each batch's writes in order (core/sending.stet 
   changed item is named by just one batch, and an unchanged one by none.
 - It's refused just if one of the six reasons applies.
 
-The claims call the code that reads and resamples values, and say nothing about a call that panics.
-
 ## What's only tested
 
 - The arithmetic: scales, a float's widened limits, finding the nearest step and breaking a tie, which of
@@ -193,9 +201,10 @@ The claims call the code that reads and resamples values, and say nothing about 
   Resampling is done in F64, so its errors can still decide a tie between two large 32-bit numbers.
 - That a sound description and a sound image are accepted.
 - That a transfer with new or redefined tables fails only when one of them can't follow its axes.
-- That `revert_all` leaves an unlocked axis only if a locked table needs it, that it's refused only if a
-  table really can't be resampled, and that with locks it spares the bytes between items. The order of
-  `locked()`, and that a lock's refusal has the reason `locked`.
+- That `revert_all` leaves an unlocked axis only if a locked table needs it. REVIEWS.md has two cases that
+  the tests miss, where it keeps an axis that it should revert.
+- That `revert_all` is refused only if a table really can't be resampled, and that with locks it spares the
+  bytes between items. The order of `locked()`, and that a lock's refusal has the reason `locked`.
 - That a plan has the fewest writes, where each begins and ends, that no byte is written twice, that only
   tied items share a batch, and the order of batches, of their items and of a table's writes.
 - Which reason a plan's refusal gives, which item, cell or address any refusal names, the wording of
