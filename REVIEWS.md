@@ -76,3 +76,47 @@ All calls were made from a separate package, which can't reach the images or the
   NaN and infinite values, extreme positions and write sizes, and transferring twice or from a tune's copy.
 - A 2 MB image with 1,000 maps, 2,000 axes and 50,000 constants. Opening it twice, moving every axis, 500
   locks, a plan, a transfer and `revert_all` took 0.35 s in all.
+
+## 2027-01-07, a second review, at 5df7a91
+
+No new bug. The code hasn't changed since the review above, so its two bugs are still open. This one looked
+at what that one didn't: the reference and reverts, images with bad values, awkward scales, and the steps
+between one call and the next.
+
+### For the owner to decide
+These were all seen, and none breaks a written rule. The worst is first.
+- **A plan can send a new layout to a car that still runs the old firmware.** Only the size and the bytes
+  outside the items show other firmware, and the demo's images have no such bytes. Take a uint8 max_torque
+  of 9, with a limit of 12, and a uint8 assist of 80, and let the new firmware swap their addresses. After a
+  transfer, the plan for the old car is accepted, and writes 80 where that car keeps max_torque. Having a
+  build id among the image's bytes would stop it, but README.md doesn't say that one is needed.
+- **A transfer can cut off a new table, though nobody tuned its axis.** The old speed is 0, 40, 80, 120. The
+  new firmware defines it alike, but has 0, 60, 120, 200, and adds a curve, friction, of 40, 30, 20, 0. The
+  old points win, so friction becomes 40, 33, 27, 20, and the car reads 20 at 200, where 0 was meant. The
+  report says only "speed was copied exactly" and "friction is new".
+- **A hex address without `0x` is read as decimal if it has no letters.** That's how `nm` prints them. With
+  a base of `"20000000"` and a constant at `"20000010"`, an edit changes byte 10 of the image and not byte
+  16, with no warning. README.md doesn't mention decimal text, so it could be refused.
+- **Reverting each name in `changed()` may not give the reference.** On the 26-byte image, set speed to
+  0, 100, 130, 160. If damping's address is below speed's, it's reverted first, and ends as 10, 20, 30, 38
+  and not 10, 20, 30, 40. A second revert mends it. The comment on `revert` gives the right order, but
+  README.md says just "Go back to the reference".
+- **A car can't be sent back to a default that is a hair past its limit.** A uint8 with a factor of
+  0.3921569 and a limit of 100 is built as 255. Set it to 50, send that, and revert. Every plan is then
+  refused with "100.0000095 is outside 0 to 100", and setting it to 100 gives 99.6.
+- **A transfer copies erased flash over a good default, with no warning.** A float that is NaN, or a 255
+  under a limit of 12, is "copied exactly" if its definition is unchanged. A plan would refuse it, but
+  README.md's first example saves the bytes to a file, and no call lists the values outside their limits.
+
+### What was tried, with no fault found
+All calls were made from a separate package, added by `stet add`.
+- 6,000 sessions of 40 calls, against a model in exact fractions. They mixed edits, locks, both kinds of
+  revert, `keep_as_reference` and plans, on uint8 items in any order, with erased cells, shared axes, and
+  images that end at the last address. They didn't happen on Bug 2, so its test needs to be written by hand.
+- 45,000 curves of every storage, with factors such as 100/255, 180/pi and 0.1f, and limits cut to six
+  digits. Each was set, written back, resampled, planned, and transferred to wider limits and another scale.
+- Times for 200,000 items read from JSON, a chain of 100,000 maps that share axes, a chain of 1,000 locked
+  maps, a map of 700 by 700, and an axis of 250,000 points with writes of 4 bytes to 1 GB. Each took seconds
+  at most.
+- Writing a `Description` as JSON and reading it back, a transfer from a tune's own two images, and
+  README.md's first example, which prints what it says and passes `stet release`.
