@@ -192,3 +192,46 @@ test "an axis that stays for one locked table can make another need its other ax
   tune.revert_all()
   expect tune.changed() == ["speed", "torque", "assist", "damping"]
 }
+
+test "a locked table holds its axes until it's unlocked" {
+  var tune = controller(factory())
+  tune.set("damping", 60.0, [3])
+  tune.lock("damping")
+  expect_stopped_by("damping", tune, t => t.set("speed", 200.0, [3]))
+  expect_stopped_by("damping", tune, t => t.set("speed", 41.0, [1]))
+  tune.set("speed", 40.0, [1])
+  tune.set("torque", 20.0, [1])
+  expect tune.locked() == ["damping"]
+
+  tune.unlock("damping")
+  tune.set("speed", 200.0, [3])
+  expect tune.working.values("damping") == [10.0, 20.0, 30.0, 60.0]
+}
+
+test "no revert moves a locked table's last point, though its values would stay" {
+  var tune = controller(factory())
+  tune.set("speed", 90.0, [3])
+  tune.set_values("damping", [10.0, 20.0, 30.0, 80.0])
+  tune.set("gain", 3.0)
+  tune.lock("damping")
+  expect_stopped_by("damping", tune, t => t.revert("speed"))
+  tune.revert_all()
+  expect tune.working.get("gain") == 2.55
+  expect tune.working.values("speed") == [0.0, 40.0, 80.0, 90.0]
+  expect tune.working.values("damping") == [10.0, 20.0, 30.0, 80.0]
+  expect tune.changed() == ["speed", "damping"]
+}
+
+test "a flat table holds its axes too, and their other tables are reverted onto them" {
+  speeds = [0.0, 100.0, 130.0, 160.0]
+  var tune = controller(factory())
+  tune.lock("assist")
+  expect_stopped_by("assist", tune, t => t.set_values("speed", speeds))
+  tune.unlock("assist")
+  tune.set_values("speed", speeds)
+  tune.set("damping", 50.0, [0])
+  tune.lock("assist")
+  tune.revert_all()
+  expect tune.working.values("speed") == speeds
+  expect tune.working.values("damping") == [10.0, 35.0, 40.0, 40.0]
+}
