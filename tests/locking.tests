@@ -235,3 +235,31 @@ test "a flat table holds its axes too, and their other tables are reverted onto 
   expect tune.working.values("speed") == speeds
   expect tune.working.values("damping") == [10.0, 35.0, 40.0, 40.0]
 }
+
+test "reverting everything does the same wherever the locked tables lie" {
+  is_damping_last = each(false, true)
+  var items = controller(factory()).working.layout.definitions(), bytes = factory()
+  if is_damping_last {
+    items[3].address = 0x101a
+    bytes.extend([10, 20, 30, 40])
+  }
+
+  var tune = steering.open(items, bytes)
+  tune.set("speed", 44.0, [1])
+  tune.set("torque", 11.0, [1])
+  tune.set_values("assist", [10.0, 13.0, 14.0, 17.0, 18.0, 21.0, 22.0, 25.0])
+  tune.set("damping", 90.0, [1])
+  for name in ["assist", "damping"] { tune.lock(name) }
+
+  before = copy tune.working.bytes
+  tune.revert_all()
+  expect tune.working.values("speed") == [0.0, 44.0, 80.0, 120.0]
+  expect tune.working.values("torque") == [0.0, 11.0]
+  expect tune.working.bytes == before
+  expect_stopped_by("assist", tune, t => t.revert("torque"))
+  expect_stopped_by(
+    if is_damping_last { "assist" } else { "damping" },
+    tune,
+    t => t.revert("speed"),
+  )
+}
