@@ -297,10 +297,15 @@ internal spec fn Image.is_edit_of(self, before: Image, id: Id) -> Bool {
     }
 }
 
-// Whether each locked item has the bytes that it had before.
+// Whether an item is locked, or is an axis of a locked table.
+internal spec fn Image.is_under_lock(self, id: Id, locks: [Bool]) -> Bool {
+  locks[id] or any user, item in @layout.items { locks[user] and item.uses_axis(id) }
+}
+
+// Whether each locked item, and each axis of a locked table, has the bytes that it had before.
 internal spec fn Image.keeps_locked(self, before: Image, locks: [Bool]) -> Bool {
   identical(@layout, before.layout) and every id, item in @layout.items {
-    if locks[id] { @bytes_of(item) == before.bytes_of(item) }
+    if @is_under_lock(id, locks) { @bytes_of(item) == before.bytes_of(item) }
   }
 }
 

@@ -146,22 +146,16 @@ spec fn are_alike(working: Image, reference: Image, locks: [Bool]) -> Bool {
   identical(working.layout, reference.layout) and locks.size == working.layout.items.size
 }
 
-// Whether an item is locked, or is an axis of a locked table.
-spec fn is_under_lock(image: Image, id: Id, locks: [Bool]) -> Bool {
-  locks[id] or any user, item in image.layout.items { locks[user] and item.uses_axis(id) }
-}
-
-// Whether each item has the reference's values or, if a lock bears on it, the working image's.
-// Either way a table has them at the points that its axes end up with, so none is left on the wrong
-// axes.
+// Whether each item has the working image's values if a lock bears on it, and otherwise the
+// reference's. A table has them at the points that its axes end up with, so none is left on the
+// wrong axes. This leaves no choice that could depend on where the items lie.
 pub spec fn is_revert(after: Image, working: Image, reference: Image, locks: [Bool]) -> Bool {
   identical(after.layout, working.layout) and every id, item in after.layout.items {
-    bytes = after.bytes_of(item)
+    origin = if working.is_under_lock(id, locks) { working } else { reference }
     if item.is_table() {
-      (if locks[id] { working } else { reference }).gives(item, after.grid(item), bytes)
+      origin.gives(item, after.grid(item), after.bytes_of(item))
     } else {
-      (not locks[id] and bytes == reference.bytes_of(item))
-        or (is_under_lock(working, id, locks) and bytes == working.bytes_of(item))
+      after.bytes_of(item) == origin.bytes_of(item)
     }
   }
 }
@@ -172,7 +166,7 @@ pub spec fn has_moved_axis_under_lock(working: Image, reference: Image, locks: [
     not locks[user] and any id, axis in working.layout.items {
       item.uses_axis(id)
         and working.bytes_of(axis) != reference.bytes_of(axis)
-        and is_under_lock(working, id, locks)
+        and working.is_under_lock(id, locks)
     }
   }
 }

@@ -23,7 +23,7 @@ pub type Tune {
   claim every pub method except [keep_as_reference] { identical(@reference, old @reference) }
   claim @locks.size == @working.layout.items.size
   claim every pub method except [lock, unlock] { @locks == old @locks }
-  // No call changes the bytes of a locked item.
+  // No call changes the bytes of a locked item, or those of a locked table's axes.
   claim every pub method { @working.keeps_locked(old @working, old @locks) }
 
 // Both images start as `bytes`, whose first byte is at the description's base address. It fails if

@@ -66,16 +66,6 @@ pub fn expect_kept(before: Firmware, after: Firmware, item: Definition) {
   }
 }
 
-// Whether resampling onto the planned points may give a table other words, or be refused.
-pub fn may_change(before: Firmware, planned: Firmware, table: Definition) -> Bool {
-  wanted = moved(before, planned, table) else return false
-  any index, word in before.words(table) {
-    [wanted[index].low, wanted[index].high].any(end => {
-      step_for(table, end, wanted[index].slack).map(step => Int(bits_at(table, step))) != word
-    })
-  }
-}
-
 // Whether a refusal names a cell that really can't hold its value.
 pub fn blames_cell(
   problem: Problem,

@@ -3,13 +3,20 @@
 
 import calibration { Definition, Problem, Tune }
 import random { Rng }
-import ./model {
-  any_firmware, awkward_value, blames_table, expect_kept, expect_readable, may_change, open,
-}
+import ./model { any_firmware, awkward_value, blames_table, expect_kept, expect_readable, open }
 import ./plain { Firmware, pick }
 
 // What the tune should hold. The locked items are in order of address.
 data State { working: Firmware, reference: Firmware, locked: List<Definition> }
+
+// Returns the locked tables that use an axis, in order of address.
+fn State.holders(self, axis: Definition) -> List<Definition> {
+  @locked.filter(table => @working.axes(table).has(axis))
+}
+
+fn State.is_held(self, item: Definition) -> Bool {
+  @locked.has(item) or not @holders(item).is_empty()
+}
 
 fn State.twin(self, tune: Tune) -> Tune {
   var twin = copy tune
@@ -32,26 +39,23 @@ fn expect_like_twin(
   var twin = state.twin(tune)
   expected = refusal(edit twin, call)
   unhindered = Firmware { ..state.working, bytes: twin.working.bytes }
-  in_the_way = state.locked.filter(each => {
-    each == item or unhindered.words(each) != state.working.words(each)
-  })
+
+  // Where several reasons apply, any of them may be given.
+  var reasons = List<Text>()
+  if expected is some(reason) { reasons.push(reason) }
+  if state.locked.has(item) { reasons.push("{item.name} is locked") }
+  if state.holders(item).first() is some(table)
+      and (expected is not none or unhindered.words(item) != state.working.words(item)) {
+    reasons.push("{table.name} is locked")
+  }
 
   found = refusal(edit tune, call)
-  if in_the_way.is_empty() and expected is none {
+  if reasons.is_empty() {
     expect found is none and tune.working.bytes == twin.working.bytes
-    return
-  }
-
-  // If the twin is refused too, a locked table of the axis may have been met first.
-  suspects = if expected is none {
-    in_the_way
   } else {
-    state.locked.filter(each => each == item or state.working.axes(each).has(item))
+    expect found is some(text) and reasons.has(text)
+    expect tune.working.bytes == state.working.bytes
   }
-
-  expect tune.working.bytes == state.working.bytes
-  expect found is some(text)
-    and (text == expected or suspects.any(each => text == "{each.name} is locked"))
 }
 
 fn edit_at_random(edit rng: Rng, edit tune: Tune, state: State, item: Definition) {
@@ -66,30 +70,15 @@ fn edit_at_random(edit rng: Rng, edit tune: Tune, state: State, item: Definition
   })
 }
 
-// Returns the working image with these axes, and nothing else, as the reference has them.
-fn State.with_reverted(self, axes: [Definition]) -> Firmware {
+// Returns the working image with the points that its axes have after reverting everything.
+fn State.with_reverted_axes(self) -> Firmware {
   var planned = copy @working
-  for axis in axes {
+  for axis in @working.description.items {
+    if axis.shape is not :axis(_) or @is_held(axis) { continue }
     for at in planned.positions(axis) { planned.put(axis, at, u32(@reference.bits(axis, at))) }
   }
 
   planned
-}
-
-fn State.unlocked_axes(self) -> List<Definition> {
-  @working.description.items.filter(item => item.shape is :axis(_) and not @locked.has(item))
-}
-
-// Whether an axis may stay: reverting all the axes would change a locked table, and one of this
-// axis's own would change by its revert, alone or with the others.
-fn State.may_hold(self, axis: Definition) -> Bool {
-  all_reverted = @with_reverted(@unlocked_axes())
-  @locked.any(table => may_change(@working, all_reverted, table)) and @locked.any(table => {
-    @working.axes(table).has(axis)
-      and [all_reverted, @with_reverted([axis])].any(
-        planned => may_change(@working, planned, table)
-      )
-  })
 }
 
 fn revert_everything(edit tune: Tune, state: State) {
@@ -97,25 +86,17 @@ fn revert_everything(edit tune: Tune, state: State) {
   tune.revert_all() catch problem {
     expect tune.working.bytes == working.bytes
     expect not locked.any(item => item.name == problem.item)
-    var choices: List<List<Definition>> = [[]]
-    for axis in state.unlocked_axes() {
-      reverting = choices.map(axes => axes + [axis])
-      choices = if state.may_hold(axis) { choices + reverting } else { reverting }
-    }
-
-    expect choices.any(axes => blames_table(problem, reference, state.with_reverted(axes)))
+    expect blames_table(problem, reference, state.with_reverted_axes())
     return
   }
 
   after = expect_readable(tune, working)
   for item in after.description.items {
-    is_held = item.shape is :axis(_) and after.words(item) != reference.words(item)
-    expect not is_held or locked.has(item) or state.may_hold(item)
-    expect_kept(if is_held or locked.has(item) { working } else { reference }, after, item)
+    expect_kept(if state.is_held(item) { working } else { reference }, after, item)
   }
 }
 
-test "locked items never change, and locks stop only what would change them" (seed: u64) {
+test "locked items and their axes never change, and locks stop nothing else" (seed: u64) {
   var rng = random.new(seed)
   factory = any_firmware(edit rng, rng.below(2) == 0, [])
   items = factory.description.items
@@ -156,7 +137,7 @@ test "locked items never change, and locks stop only what would change them" (se
     expect tune.reference.bytes == state.reference.bytes
     expect tune.locked() == state.locked.map(each => each.name)
     expect tune.changed() == state.twin(tune).changed()
-    for each in before.locked {
+    for each in items.filter(held => before.is_held(held)) {
       expect state.working.words(each) == before.working.words(each)
     }
   }

@@ -5,7 +5,7 @@ part of revert
 // Whether every locked item stays, and nothing else does but axes of locked tables.
 spec fn adds_only_axes(image: Image, locks: [Bool], stays: [Bool]) -> Bool {
   stays.size == locks.size and every id in 0..locks.size {
-    if stays[id] { is_under_lock(image, id, locks) } else { not locks[id] }
+    if stays[id] { image.is_under_lock(id, locks) } else { not locks[id] }
   }
 }
 
