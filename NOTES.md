@@ -1,13 +1,7 @@
 # Notes
 
 ## Open questions about the spec
-The ticket on locks doesn't say what happens between a table and its axes when only one is locked. Rules
-2 and 12 outrank "items that aren't locked are edited and reverted as today" just where they clash with it.
-- Should a locked table freeze its axes altogether? Today an axis is refused only if resampling would
-  change the table's bytes. So under a locked curve, the last point can still move outward: the values
-  stay, but the last stretch of the curve gets flatter. Lock the axis too to stop that.
-- Should reverting everything be refused if a locked table needs an axis that has moved? Today that axis
-  stays, and the rest is reverted. `changed` still lists the axis.
+None.
 
 ## Rules that must always hold
 1. Every axis is strictly increasing, in physical units and after rounding.
@@ -24,7 +18,8 @@ The ticket on locks doesn't say what happens between a table and its axes when o
     one that it had or the image's. So planning again from there always works.
 11. Whichever whole batches have been sent, each table with its axes is wholly as the car had it, or
     wholly as the image has it.
-12. From when an item is locked until it's unlocked, its bytes in the working image don't change.
+12. From when an item is locked until it's unlocked, its bytes in the working image don't change. If it's
+    a table, neither do those of its axes.
 13. Locking and unlocking change neither image, and nothing else changes which items are locked.
 
 ## Other rules
@@ -51,10 +46,8 @@ The ticket on locks doesn't say what happens between a table and its axes when o
 - Reverting an axis resamples its tables. Reverting a table whose axis has moved resamples the
   reference's table onto the points that it has now.
 - Setting or reverting a locked item is refused, even if its values would stay the same.
-- Setting or reverting an axis is refused if that would change the bytes of a locked table. The refusal
-  names the table.
-- Reverting everything passes over the locked items, and over an axis whose revert would change a locked
-  table. If either axis of a locked map would do, its columns stay.
+- Setting or reverting an axis of a locked table is refused just if the axis's bytes would change. So a
+  value that rounds to the point that it has is accepted, and a float's -0 can't become 0.
 - The other tables of an axis that stays get the reference's values, resampled onto its points. If that
   would give one a value outside its limits, nothing is reverted, and the refusal names the table and cell.
 - A transfer into a tune that has a lock is refused, and names the locked item with the lowest address.

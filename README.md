@@ -58,7 +58,7 @@ with the item and the reason.
 | `tune.working`, `tune.reference` | Each has `get(name, at)`, `values(name)`, `shape(name)`, `bytes` and `layout.definitions()`. |
 | `set(name, value, at)`, `set_values(name, values)` | Store one value or all of an item's, as the nearest steps within the limits. |
 | `changed()` | Lists the items that differ from the reference. |
-| `revert(name)`, `revert_all()` | Go back to the reference. `revert_all` passes over locked items. |
+| `revert(name)`, `revert_all()` | Go back to the reference. `revert_all` passes over locked items and the axes of locked tables. |
 | `keep_as_reference()` | Makes the working image the reference. |
 | `lock(name)`, `unlock(name)`, `locked()` | Protect an item's working values, end that, and list the locked items in order of address. |
 | `tune.working.plan_for(car, max_write)` | Returns the batches of writes that bring a running car to that image. The reference has it too. |
@@ -88,10 +88,11 @@ tune.revert_all()  // Throws away the experiments, and keeps damping.
 Setting or reverting a locked item is refused with the reason `locked`, and so is any transfer into a
 tune that has a lock. Locks aren't stored anywhere, and a tune opens with none.
 
-A table's values only mean something at its axes' points, so a lock reaches a little further:
-- Setting or reverting an axis is refused if resampling would change a locked table, which the refusal
-  names. To stop the axis from moving at all, lock it too.
-- `revert_all` leaves such an axis where it is, and `changed()` still lists it.
+A table's values only mean something at its axes' points, so a locked table holds its axes too:
+- Setting or reverting one of them is refused with the reason `locked` if any of its bytes would change.
+  The refusal names the table, or of several, the one with the lowest address.
+- Such an axis isn't listed by `locked()`, and it's free again once none of its tables is locked.
+- `revert_all` leaves it where it is, and `changed()` still lists it if it has moved.
 - If an axis stays, for that reason or by its own lock, `revert_all` gives its other tables the reference's
   values at the points that it has now. If one of those would be outside its limits, `revert_all` is
   refused and changes nothing. Lock that table, or unlock what holds the axis.
@@ -139,14 +140,15 @@ Of images and edits:
   cells alone.
 - An edit of an unlocked item is accepted if its position and count are right and a step was found for
   each value. For an axis, the stored points also have to increase, and its tables have to be able to
-  follow. A locked table can follow only if resampling leaves its bytes as they are.
+  follow. If one of those is locked, the axis's bytes have to stay the same.
 - When `set`, `set_values` or `revert` changes an axis, every table that names it is resampled from the
   points that its axes had to the points that they now have. It gets either the same bytes or only values
   within the limits. No byte changes outside the edited item and those tables.
 - A revert gives a constant or an axis the reference's exact bytes. It gives a table those bytes too if
   its points are the reference's, and otherwise their resampled version. An item's revert is refused
-  only if it's locked, or a table can't follow. `keep_as_reference` copies the whole image, and so does
-  `revert_all` if nothing is locked. `changed` has an item's name just if its bytes differ.
+  only if it's locked, a locked table holds it, or a table can't follow. `keep_as_reference` copies the
+  whole image, and so does `revert_all` if nothing is locked. `changed` has an item's name just if its
+  bytes differ.
 - `get` and `values` read the same cells that edits store, and refuse only a wrong name or position.
 - Only `keep_as_reference` changes the reference image.
 - A layout has an item for each definition, at its address, and with as many rows and columns as it
@@ -155,16 +157,14 @@ Of images and edits:
   table of the new firmware is defined as it was, and so are its axes.
 
 Of locks:
-- No call changes the bytes of a locked item in the working image. That doesn't cover a locked table's
-  axes. An edit or a revert can still move them, and so change what the car reads from the table, unless
-  you lock them too.
+- No call changes the working image's bytes of a locked item, or of a locked table's axes.
 - A tune opens with no locks. `lock` and `unlock` change just the named item's lock and neither image,
   and refuse only an unknown name. No other call changes a lock, and `locked` has an item's name just if
   it's locked.
 - Setting or reverting a locked item is refused, and so is a transfer into a tune that has a lock.
-- After `revert_all`, each unlocked constant and axis has the reference's bytes, except that any axis of a
-  locked table may have stayed as it was. Each unlocked table has the reference's values at the points
-  that it now has. A locked table's axes move only if resampling would leave its bytes as they are.
+- After `revert_all`, each constant and axis that isn't locked or held by a locked table has the
+  reference's bytes, wherever the items lie. Each unlocked table has the reference's values at the points
+  that it now has.
 - `revert_all` is refused only if an unlocked table uses an axis that has moved, and that is locked or has
   a locked table.
 
@@ -201,8 +201,6 @@ its bytes after you read them (core/sending.stet has the rules in full):
   Resampling is done in F64, so its errors can still decide a tie between two large 32-bit numbers.
 - That a sound description and a sound image are accepted.
 - That a transfer with new or redefined tables fails only when one of them can't follow its axes.
-- That `revert_all` leaves an unlocked axis only if a locked table needs it. REVIEWS.md has two cases that
-  the tests miss, where it keeps an axis that it should revert.
 - That `revert_all` is refused only if a table really can't be resampled, and that with locks it spares the
   bytes between items. The order of `locked()`, and that a lock's refusal has the reason `locked`.
 - That a plan has the fewest writes, where each begins and ends, that no byte is written twice, that only

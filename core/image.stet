@@ -155,15 +155,6 @@ internal fn Image.resampled(self, item: Item, grid: Grid) -> List<u8> fails Prob
   item.encode_resampled(item.values(@bytes_of(item)), current, grid)
 }
 
-// Whether an item would have the same bytes if its axes had these points.
-internal fn Image.is_unchanged_at(self, item: Item, grid: Grid) -> Bool {
-  claim if result { @gives(item, grid, @bytes_of(item)) }
-  claim if grid == @grid(item) { result }
-
-  moved = @resampled(item, grid) catch _ { return false }
-  moved == @bytes_of(item)
-}
-
 // Whether these bytes have an item's values from this image, at the given points. They are its
 // exact bytes if it has those points already.
 internal spec fn Image.gives(self, item: Item, grid: Grid, bytes: [u8]) -> Bool {
@@ -223,6 +214,10 @@ fn Image.move_axis(edit self, axis: Id, bytes: [u8], locks: [Bool]) fails Proble
   claim if not locks[axis] { @keeps_locked(old self, locks) }
 
   @item(axis).check_increasing(bytes)
+  if bytes != @bytes_of(@item(axis)) and @locked_table_of(axis, locks) is some(table) {
+    fail @item(table).problem(:locked)
+  }
+
   var patches = List<Patch>()
   for id, item in @layout.items {
     invariant every patch in patches {
@@ -242,18 +237,43 @@ fn Image.move_axis(edit self, axis: Id, bytes: [u8], locks: [Bool]) fails Proble
     if id == axis {
       patches.push(Patch { id, bytes })
     } else if item.uses_axis(axis) {
-      moved = @resampled(item, @grid_with(item, axis, bytes))
-      if locks[id] and moved != @bytes_of(item) { fail item.problem(:locked) }
-      patches.push(Patch { id, bytes: moved })
+      proof same_bytes_keep_grid(self, id, axis, bytes)
+      patches.push(Patch { id, bytes: @resampled(item, @grid_with(item, axis, bytes)) })
     }
   }
 
   @apply(patches)
 }
 
+// Returns the locked table with the lowest address, of those that use an axis.
+fn Image.locked_table_of(self, axis: Id, locks: [Bool]) -> Id? {
+  require locks.size == @layout.items.size
+  claim if result is some(id) {
+    id < locks.size and locks[id] and @item(id).uses_axis(axis)
+  } else {
+    every id, item in @layout.items { not (locks[id] and item.uses_axis(axis)) }
+  }
+
+  for id, item in @layout.items {
+    if locks[id] and item.uses_axis(axis) { return id }
+  }
+
+  none
+}
+
 // Returns the points that an item's axes would have if one axis had these bytes.
 fn Image.grid_with(self, item: Item, axis: Id, bytes: [u8]) -> Grid {
   item.grid(id => @item(id).values(if id == axis { bytes } else { @bytes_of(@item(id)) }))
+}
+
+// An axis that is given the bytes that it has leaves its tables' points as they are.
+proof fn same_bytes_keep_grid(image: Image, id: Id, axis: Id, bytes: [u8]) {
+  require id < image.layout.items.size, axis < image.layout.items.size
+
+  spec item = image.item(id)
+  claim if bytes == image.bytes_of(image.item(axis)) {
+    image.grid_with(item, axis, bytes) == image.grid(item)
+  }
 }
 
 // New bytes for one item.
@@ -334,13 +354,13 @@ internal spec fn Image.follows(self, item: Item, bytes: [u8], axis: Id, axis_byt
 }
 
 // Whether an item may be given these bytes. An axis has to increase, and each of its tables has to
-// be able to follow, which a locked one can only do by staying as it is.
+// be able to follow. If one of those is locked, the axis has to keep the bytes that it has.
 internal spec fn Image.can_take(self, id: Id, bytes: [u8], locks: [Bool]) -> Bool {
   not @item(id).is_axis()
     or (@item(id).is_increasing(bytes) and every user, item in @layout.items {
       if item.uses_axis(id) {
-        @resampled(item, @grid_with(item, id, bytes)) returns moved
-          and (not locks[user] or moved == @bytes_of(item))
+        @resampled(item, @grid_with(item, id, bytes)) succeeds
+          and (not locks[user] or bytes == @bytes_of(@item(id)))
       }
     })
 }

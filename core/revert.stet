@@ -1,5 +1,5 @@
 // Reverts all of an image but its locked items. A table's values only mean something at its axes'
-// points, so a lock on either one has a bearing on the other.
+// points, so a locked table holds its axes, and the other tables of an axis that stays follow it.
 
 part proofs/revert
 
@@ -17,9 +17,13 @@ pub fn reverted(working: Image, reference: Image, locks: [Bool]) -> Image fails 
   claim if fails { has_moved_axis_under_lock(working, reference, locks) }
   claim if not locks.has(true) { succeeds and identical(result, reference) }
 
-  if not locks.has(true) { return reference }
+  if not locks.has(true) {
+    prove every item in reference.layout.items { reference.grid(item) == reference.grid(item) }
+    prove every id in 0..locks.size { not working.is_under_lock(id, locks) }
+    return reference
+  }
 
-  stays = staying(working, reference, locks)
+  stays = staying(working, locks)
   image = mixed(working, reference, stays)
   prove every id, item in working.layout.items {
     identical(image.grid(item), grid_after(working, reference, item, stays))
@@ -80,54 +84,20 @@ fn mixed(working: Image, reference: Image, stays: [Bool]) -> Image fails Problem
   image
 }
 
-// Says by id which items stay: the locked ones, and each axis that a locked table needs.
-fn staying(working: Image, reference: Image, locks: [Bool]) -> List<Bool> {
-  proved require are_alike(working, reference, locks)
-  claim adds_only_axes(working, locks, result)
-  claim every id, item in working.layout.items {
-    if locks[id] and item.is_table() { survives(working, reference, item, result) }
-  }
+// Says by id which items stay: the locked ones, and the axes of the locked tables.
+fn staying(image: Image, locks: [Bool]) -> List<Bool> {
+  proved require locks.size == image.layout.items.size
+  claim result.size == locks.size
+  claim every id in 0..locks.size { result[id] == image.is_under_lock(id, locks) }
 
   var stays = copy locks
-
-  // An axis that stays for one table changes the points of the others, so they're looked at again.
-  // That ends, since a table never asks for an axis that stays already.
-  loop {
-    invariant adds_only_axes(working, locks, stays)
-
-    var is_settled = true
-    for id, item in working.layout.items {
-      invariant not is_settled or every done in 0..id {
-        if locks[done] and working.item(done).is_table() {
-          survives(working, reference, working.item(done), stays)
-        }
-      }
-
-      if locks[id] and needed_axis(working, reference, item, stays) is some(axis) {
-        stays[axis] = true
-        is_settled = false
-      }
-    }
-
-    if is_settled { return stays }
-  }
-}
-
-// Returns one more axis that has to stay, if an item would change otherwise.
-fn needed_axis(working: Image, reference: Image, item: Item, stays: [Bool]) -> Id? {
-  proved require are_alike(working, reference, stays) and working.has(item)
-  claim if result is some(axis) {
-    item.uses_axis(axis)
-  } else {
-    not item.is_table() or survives(working, reference, item, stays)
+  for id, item in image.layout.items {
+    if not locks[id] { continue }
+    if item.row_axis is some(axis) { stays[axis] = true }
+    if item.column_axis is some(axis) { stays[axis] = true }
   }
 
-  column_axis = try item.column_axis
-  var grid = grid_after(working, reference, item, stays)
-  if working.is_unchanged_at(item, grid) { return none }
-
-  grid.columns = working.grid(item).columns
-  if working.is_unchanged_at(item, grid) { column_axis } else { item.row_axis }
+  stays
 }
 
 // Returns the points that an item's axes have once those that don't stay are reverted.
@@ -146,16 +116,18 @@ spec fn are_alike(working: Image, reference: Image, locks: [Bool]) -> Bool {
   identical(working.layout, reference.layout) and locks.size == working.layout.items.size
 }
 
-// Whether each item has the working image's values if a lock bears on it, and otherwise the
-// reference's. A table has them at the points that its axes end up with, so none is left on the
-// wrong axes. This leaves no choice that could depend on where the items lie.
+// Whether each item has the working image's bytes if a lock bears on it, and otherwise the
+// reference's values. A table has those at the points that its axes end up with, so none is left on
+// the wrong axes. This leaves no choice that could depend on where the items lie.
 pub spec fn is_revert(after: Image, working: Image, reference: Image, locks: [Bool]) -> Bool {
   identical(after.layout, working.layout) and every id, item in after.layout.items {
-    origin = if working.is_under_lock(id, locks) { working } else { reference }
-    if item.is_table() {
-      origin.gives(item, after.grid(item), after.bytes_of(item))
+    bytes = after.bytes_of(item)
+    if working.is_under_lock(id, locks) {
+      bytes == working.bytes_of(item)
+    } else if item.is_table() {
+      reference.gives(item, after.grid(item), bytes)
     } else {
-      after.bytes_of(item) == origin.bytes_of(item)
+      bytes == reference.bytes_of(item)
     }
   }
 }

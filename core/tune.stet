@@ -42,8 +42,8 @@ pub fn Tune.new(take layout: Layout, take bytes: List<u8>) -> Tune fails Problem
 
 // Stores one physical value, as the nearest step that is within the item's limits. `at` is [] for a
 // constant, [point] for an axis or a curve, and [row, column] for a map. Moving a point of an axis
-// resamples every table that uses it, and is refused if that would change a locked one. A refused
-// edit changes nothing.
+// resamples every table that uses it, and is refused if one of those is locked. A refused edit
+// changes nothing.
 pub fn Tune.set(edit self, name: Str, value: F64, at: [Int] = []) fails Problem {
   claim if fails { identical(self, old self) }
   claim if succeeds {
@@ -142,9 +142,9 @@ pub fn Tune.revert(edit self, name: Str) fails Problem {
   @working.replace(id, bytes, @locks)
 }
 
-// Reverts every item but the locked ones, and any axis whose revert would change a locked table.
-// The other tables of an axis that stays are resampled onto its points, as `revert` does. It fails,
-// and changes nothing, only if that would give one of them a value outside its limits.
+// Reverts every item but the locked ones and the axes of locked tables. The other tables of an axis
+// that stays are resampled onto its points, as `revert` does. It fails, and changes nothing, only
+// if that would give one of them a value outside its limits.
 pub fn Tune.revert_all(edit self) fails Problem {
   claim if fails { identical(self, old self) }
   claim if succeeds { is_revert(@working, old @working, @reference, @locks) }
@@ -196,7 +196,8 @@ pub fn Tune.transfer_from(edit self, source: Image) -> Report fails Problem {
   transfer(source, edit @working)
 }
 
-// Keeps an item's bytes in the working image as they are now, until it's unlocked.
+// Keeps an item's bytes in the working image as they are now, until it's unlocked. A table holds
+// its axes too.
 pub fn Tune.lock(edit self, name: Str) fails Problem {
   claim succeeds == (@working.layout.find(name) is not none)
   claim @has_set_lock(old self, name, true)

@@ -74,7 +74,7 @@ test "a transfer is refused by the lowest lock in its target, and carries no loc
   expect second.working.get("gain") == 3.0 and second.locked() == []
 }
 
-test "an axis can't be set if that would change a locked table" {
+test "an axis can't be moved under a locked table" {
   var tune = controller(factory())
   tune.set("assist", 7.0, [1, 0])
   name = each("damping", "assist")
@@ -83,24 +83,30 @@ test "an axis can't be set if that would change a locked table" {
   expect_stopped_by(name, tune, t => t.set_values("speed", [0.0, 100.0, 130.0, 160.0]))
 }
 
-test "an axis can't be reverted if that would change a locked table" {
+test "an axis can't be reverted under a locked table" {
   var tune = with_new_speeds()
   tune.lock("damping")
   expect_stopped_by("damping", tune, t => t.revert("speed"))
 }
 
-test "an axis still moves if resampling leaves its locked tables as they are" {
+test "an axis is held until the last of its tables is unlocked, and the lowest is named" {
   var tune = controller(factory())
-  tune.lock("assist")
+  for name in ["assist", "damping"] { tune.lock(name) }
+  expect_stopped_by("damping", tune, t => t.set("speed", 200.0, [3]))
+  tune.unlock("damping")
+  expect_stopped_by("assist", tune, t => t.set("speed", 60.0, [1]))
+  tune.unlock("assist")
   tune.set("speed", 60.0, [1])
   expect tune.changed() == ["speed", "damping"]
+}
+
+test "a held axis can be set or reverted if its bytes stay the same" {
+  var tune = controller(factory())
+  tune.lock("damping")
+  tune.set("speed", 40.4, [1])
+  tune.set_values("speed", [0.0, 40.0, 80.0, 120.0])
   tune.revert("speed")
   expect tune.changed() == []
-
-  tune.lock("damping")
-  tune.set("speed", 40.0, [1])
-  tune.set("speed", 200.0, [3])
-  expect tune.working.values("damping") == [10.0, 20.0, 30.0, 40.0]
 }
 
 test "reverting everything passes over a locked item" {
@@ -136,12 +142,12 @@ test "reverting everything leaves a locked table on the axis that it was tuned f
   expect tune.locked() == ["damping"] and tune.changed() == ["speed", "damping"]
 }
 
-test "a locked map holds back only the axes that it needs" {
-  (values, changed) = each(
-    ([5, 5, 5, 5, 5, 5, 5, 5], "gain"),
-    ([0, 0, 10, 10, 20, 20, 30, 30], "gain speed damping assist"),
-    ([0, 10, 0, 10, 0, 10, 0, 10], "gain torque assist"),
-    ([0, 10, 10, 20, 20, 30, 30, 40], "gain speed torque damping assist"),
+test "a locked map holds both of its axes, whatever its values are" {
+  values = each(
+    [5, 5, 5, 5, 5, 5, 5, 5],
+    [0, 0, 10, 10, 20, 20, 30, 30],
+    [0, 10, 0, 10, 0, 10, 0, 10],
+    [0, 10, 10, 20, 20, 30, 30, 40],
   )
 
   var tune = with_new_speeds()
@@ -150,7 +156,10 @@ test "a locked map holds back only the axes that it needs" {
   tune.set_values("assist", values.map(value => F64(value)))
   for name in ["gain", "assist"] { tune.lock(name) }
   tune.revert_all()
-  expect tune.changed().join(" ") == changed
+  expect tune.working.values("speed") == [0.0, 100.0, 130.0, 160.0]
+  expect tune.working.values("torque") == [0.0, 20.0]
+  expect tune.working.values("damping") == [10.0, 35.0, 40.0, 40.0]
+  expect tune.working.get("gain") == 3.0
   expect tune.working.values("assist") == values.map(value => F64(value))
 }
 
@@ -172,9 +181,7 @@ test "nothing is reverted if a table can't be resampled onto a locked axis" {
   expect tune.changed() == ["speed", "damping"]
 }
 
-// The map survives the revert of both its axes, whose effects round away together, but not that of
-// torque alone. The curve comes after it in memory, so the map is looked at first.
-test "an axis that stays for one locked table can make another need its other axis" {
+test "a locked map holds its axes even if the effects of reverting both would round away" {
   var items = controller(factory()).working.layout.definitions()
   items[3].address = 0x101a
   var tune = steering.open(items, factory() + [10, 20, 30, 40])
@@ -185,7 +192,7 @@ test "an axis that stays for one locked table can make another need its other ax
 
   var without_curve = copy tune
   without_curve.revert_all()
-  expect without_curve.changed() == ["assist"]
+  expect without_curve.changed() == ["speed", "torque", "assist", "damping"]
 
   tune.set("damping", 90.0, [1])
   tune.lock("damping")

@@ -2,18 +2,6 @@
 
 part of revert
 
-// Whether every locked item stays, and nothing else does but axes of locked tables.
-spec fn adds_only_axes(image: Image, locks: [Bool], stays: [Bool]) -> Bool {
-  stays.size == locks.size and every id in 0..locks.size {
-    if stays[id] { image.is_under_lock(id, locks) } else { not locks[id] }
-  }
-}
-
-// Whether a table's bytes are still right for the points that its axes will have.
-spec fn survives(working: Image, reference: Image, item: Item, stays: [Bool]) -> Bool {
-  working.gives(item, grid_after(working, reference, item, stays), working.bytes_of(item))
-}
-
 // Whether these are the bytes that an item should end up with.
 spec fn is_mixed(working: Image, reference: Image, stays: [Bool], id: Id, bytes: [u8]) -> Bool {
   item = working.item(id)
