@@ -37,6 +37,8 @@ pub type Report = report.Report
 pub type Entry = report.Entry
 pub type Outcome = report.Outcome
 pub type Obstacle = report.Obstacle
+pub type Warning = report.Warning
+pub type Concern = report.Concern
 
 pub type Batch = batch.Batch
 pub type Write = batch.Write

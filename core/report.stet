@@ -3,8 +3,8 @@
 import ./problem { Problem }
 
 // There is an entry for each item of the new firmware, in order of address, and then one for each
-// item that only the old firmware has.
-pub data Report { entries: List<Entry> }
+// item that only the old firmware has. The warnings are in order of address too.
+pub data Report { entries: List<Entry>, warnings: List<Warning> }
 
 pub data Entry { item: Text, outcome: Outcome }
 
@@ -31,6 +31,13 @@ pub type Obstacle =
   | different_axes
   // A value is out of range now, or two points of an axis would be rounded together.
   | refused(Problem)
+
+// Something to look at in an item of the new firmware, before the image is flashed.
+pub data Warning { item: Text, reason: Concern }
+
+pub type Concern =
+  // It's a table that got no tuned values, and its own were resampled because its axes have moved.
+  | other_points
 
 // Returns the entries for what could not follow.
 pub fn Report.left_behind(self) -> List<Entry> {
@@ -78,6 +85,14 @@ pub Obstacle is Shown {
       :different_axes => "it has other axes now"
       :refused(Problem { reason: :out_of_range(refused), .. }) => "{refused}"
       :refused(problem) => "{problem}"
+    }
+  }
+}
+
+pub Warning is Shown {
+  fn text(self) -> Text {
+    match @reason {
+      :other_points => "{@item} was resampled onto other points"
     }
   }
 }

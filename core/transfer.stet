@@ -71,7 +71,7 @@ pub fn transfer(source: Image, edit target: Image) -> Report fails Problem {
     ends_up_true(source, before, target, id, entries[id].outcome, patches[id].bytes)
   }
 
-  Report { entries: entries + removed(source, target) }
+  Report { entries: entries + removed(source, target), warnings: [] }
 }
 
 // Returns an entry for each item that only the old firmware has.
