@@ -8,9 +8,9 @@ import ./problem { Problem }
 import ./report { Entry, Obstacle, Outcome, Report }
 import ./resample { Grid, transpose }
 import ./transfer_rules {
-  has_same_axes, is_largest_change, is_only_moved, keeps_other_bytes, is_same_definition,
-  is_true_outcome, is_true_report, keeps_if_unchanged, lists_removed, pair_of, rounded,
-  would_increase,
+  are_true_warnings, has_same_axes, is_largest_change, is_only_moved, keeps_other_bytes,
+  is_same_definition, is_true_outcome, is_true_report, keeps_if_unchanged, lists_removed, pair_of,
+  rounded, would_increase,
 }
 
 // The bytes that an item of the new firmware gets, and where they came from.
@@ -31,6 +31,9 @@ pub fn transfer(source: Image, edit target: Image) -> Report fails Problem {
   }
 
   claim if succeeds { is_true_report(result, source, old target, target) }
+  claim if succeeds {
+    are_true_warnings(result.warnings, result.entries, old target, target)
+  }
 
   var patches = List<Patch>(), entries = List<Entry>()
   for id, item in target.layout.items {

@@ -5,7 +5,7 @@ import ./description { Definition, Shape }
 import ./encoding { Encoding }
 import ./image { Image }
 import ./item { Id, Item }
-import ./report { Entry, Obstacle, Outcome, Report }
+import ./report { Concern, Entry, Obstacle, Outcome, Report, Warning }
 import ./resample { Grid, transposed }
 
 // Whether two definitions are equal, apart from the address and a map's order.
@@ -125,6 +125,51 @@ pub spec fn is_true_outcome(
   } else {
     pair.has_followed(outcome, grid, bytes)
   }
+}
+
+// Whether just the items that need a warning have one, and each warning is true. `before` and
+// `after` are the new firmware's image, and the entries begin with those of its items.
+pub spec fn are_true_warnings(
+  warnings: [Warning],
+  entries: [Entry],
+  before: Image,
+  after: Image,
+) -> Bool {
+  identical(before.layout, after.layout)
+    and entries.size >= after.layout.items.size
+    and (every id, item in after.layout.items {
+      needs_warning(entries[id].outcome, before, after, item)
+        == any warning in warnings { warning.item == item.name() }
+    })
+    and every warning in warnings {
+      after.layout.find(warning.item) is some(id)
+        and is_true_concern(warning.reason, entries[id].outcome, before, after, after.item(id))
+    }
+}
+
+pub spec fn needs_warning(outcome: Outcome, before: Image, after: Image, item: Item) -> Bool {
+  is_untuned_and_moved(outcome, before, after, item)
+}
+
+pub spec fn is_true_concern(
+  concern: Concern,
+  outcome: Outcome,
+  before: Image,
+  after: Image,
+  item: Item,
+) -> Bool {
+  match concern {
+    :other_points => is_untuned_and_moved(outcome, before, after, item)
+  }
+}
+
+// Whether an item is a table that got no tuned values, and whose points have changed.
+spec fn is_untuned_and_moved(outcome: Outcome, before: Image, after: Image, item: Item) -> Bool {
+  item.is_table()
+    and outcome is not :copied | :converted(_) | :resampled
+    and before.has_axes_of(item)
+    and after.has_axes_of(item)
+    and before.grid(item) != after.grid(item)
 }
 
 // An item that both firmwares have, as `tuned` in the old one and as `item` in the new one.

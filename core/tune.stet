@@ -8,7 +8,8 @@ import ./report { Report }
 import ./revert { has_moved_axis_under_lock, is_revert, reverted }
 import ./transfer { transfer }
 import ./transfer_rules {
-  is_accounted_for, is_only_moved, is_true_report, keeps_if_unchanged, keeps_other_bytes,
+  are_true_warnings, is_accounted_for, is_only_moved, is_true_report, keeps_if_unchanged,
+  keeps_other_bytes,
 }
 
 // A tuning session. Edits go to the working image, and the reference image is there to compare it
@@ -184,6 +185,9 @@ pub fn Tune.transfer_from(edit self, source: Image) -> Report fails Problem {
   }
 
   claim if succeeds { is_true_report(result, source, old @working, @working) }
+  claim if succeeds {
+    are_true_warnings(result.warnings, result.entries, old @working, @working)
+  }
 
   // Nothing is lost silently.
   claim if succeeds {

@@ -1,7 +1,7 @@
 // Works out from the rules alone what a transfer has to do with each item, and judges the bytes and
 // the report by that.
 
-import calibration { Definition, Entry, Obstacle, Outcome }
+import calibration { Definition, Entry, Obstacle, Outcome, Warning }
 import random
 import ./model {
   Wanted, any_firmware, blames_cell, blames_table, exactly, expect_kept, expect_readable,
@@ -129,6 +129,20 @@ fn expect_true_outcome(
   }
 }
 
+fn warnings_for(
+  factory: Firmware,
+  after: Firmware,
+  item: Definition,
+  outcome: Outcome,
+) -> List<Warning> {
+  var warnings = List<Warning>()
+  if outcome is :added | :left_behind(_) and after.points(item) != factory.points(item) {
+    warnings.push(Warning { item: item.name, reason: :other_points })
+  }
+
+  warnings
+}
+
 test "whatever can follow does, and the report says truly what became of each item" (seed: u64) {
   var rng = random.new(seed)
   is_realistic = rng.below(4) > 0
@@ -146,10 +160,14 @@ test "whatever can follow does, and the report says truly what became of each it
 
   after = expect_readable(tune, factory)
   items = after.description.items
+  var warnings = List<Warning>()
   for index, item in items {
     expect report.entries[index].item == item.name
     expect_true_outcome(report.entries[index].outcome, source, factory, after, item)
+    warnings += warnings_for(factory, after, item, report.entries[index].outcome)
   }
+
+  expect report.warnings == warnings
 
   removed = source.description.items.filter(item => after.named(item.name) is none)
   expect report.entries[items.size..]
