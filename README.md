@@ -19,6 +19,7 @@ fn main() {
   var next = Tune(Layout.from_json(io.read("new.json")), io.read("new.bin"))
   report = next.transfer_from(tune.working)
   for entry in report.left_behind() { Console.print("{entry}") }
+  for warning in report.warnings { Console.print("Warning: {warning}") }
   io.save("tuned.bin", next.working.bytes)
 }
 ```
@@ -28,6 +29,7 @@ That program's package.stet needs `may read old.json, old.bin, new.json, new.bin
 
     max_torque could not follow, because 9.5 is outside 0 to 9
     deadband could not follow, because the new firmware doesn't have it
+    Warning: friction was resampled onto other points
 
 demo/main.stet shows more. Build it with `stet build demo/main.stet -o tmp/demo`, and run tmp/demo.
 
@@ -76,6 +78,13 @@ A report has an entry for each item of either firmware:
 | `resampled` | The table's axes have other points now, so it was read at those. |
 | `added` | It's new, and keeps the new firmware's values. As a table, it follows its tuned axes. |
 | `left_behind` | It could not follow, and the entry says why. If it still exists, it's treated like a new item. |
+
+A report also has `warnings`, in order of address. They refuse nothing, so read them before you flash the
+image. Each has the `item` and a `reason`, and prints as a sentence:
+
+| Reason | Meaning |
+|-|-|
+| `other_points` | It's a table that is new or could not follow, and the transfer changed the points of one of its axes. Its values were resampled, which can cut off an end. |
 
 ## Locking what's signed off
 

@@ -12,6 +12,7 @@ import ./transfer_rules {
   is_same_definition, is_true_outcome, is_true_report, keeps_if_unchanged, lists_removed, pair_of,
   rounded, would_increase,
 }
+import ./warnings { warnings_for }
 
 // The bytes that an item of the new firmware gets, and where they came from.
 type Carried { bytes: List<u8>, outcome: Outcome }
@@ -56,7 +57,7 @@ pub fn transfer(source: Image, edit target: Image) -> Report fails Problem {
     entries.push(Entry { item: item.name(), outcome })
   }
 
-  spec before = target
+  before = copy target
   target.apply(patches)
 
   prove every id, item in target.layout.items {
@@ -74,7 +75,9 @@ pub fn transfer(source: Image, edit target: Image) -> Report fails Problem {
     ends_up_true(source, before, target, id, entries[id].outcome, patches[id].bytes)
   }
 
-  Report { entries: entries + removed(source, target), warnings: [] }
+  entries.append(removed(source, target))
+  warnings = warnings_for(entries, before, target)
+  Report { entries, warnings }
 }
 
 // Returns an entry for each item that only the old firmware has.

@@ -148,6 +148,7 @@ pub spec fn are_true_warnings(
 }
 
 pub spec fn needs_warning(outcome: Outcome, before: Image, after: Image, item: Item) -> Bool {
+  opaque
   is_untuned_and_moved(outcome, before, after, item)
 }
 
@@ -158,6 +159,7 @@ pub spec fn is_true_concern(
   after: Image,
   item: Item,
 ) -> Bool {
+  opaque
   match concern {
     :other_points => is_untuned_and_moved(outcome, before, after, item)
   }

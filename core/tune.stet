@@ -163,8 +163,9 @@ pub fn Tune.keep_as_reference(edit self) {
 }
 
 // Carries the values in another firmware's image into the working image, and reports what became of
-// each item. It fails, and changes nothing, only if this tune has a lock, or if one of its own
-// tables has to follow a tuned axis but holds a value outside its limits. Mend that, and try again.
+// each item. Look at the report's warnings before you flash the image, since they refuse nothing.
+// It fails, and changes nothing, only if this tune has a lock, or if one of its own tables has to
+// follow a tuned axis but holds a value outside its limits. Mend that, and try again.
 pub fn Tune.transfer_from(edit self, source: Image) -> Report fails Problem {
   claim if fails { identical(self, old self) }
   claim keeps_other_bytes(old @working, @working)

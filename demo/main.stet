@@ -34,4 +34,5 @@ fn main() {
   report = next.transfer_from(tune.working)
   show("In the new firmware", next.working)
   for entry in report.entries { Console.print("{entry}") }
+  for warning in report.warnings { Console.print("Warning: {warning}") }
 }
