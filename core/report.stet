@@ -1,6 +1,6 @@
 // What became of each item in a transfer.
 
-import ./problem { Problem }
+import ./problem { OutOfRange, Problem }
 
 // There is an entry for each item of the new firmware, in order of address, and then one for each
 // item that only the old firmware has. The warnings are in order of address too.
@@ -38,6 +38,10 @@ pub data Warning { item: Text, reason: Concern }
 pub type Concern =
   // It's a table that got no tuned values, and its own were resampled because its axes have moved.
   | other_points
+  // These two hold the item's first cell, row by row, that isn't within the limits that an edit
+  // has.
+  | not_a_number(List<Int>)
+  | outside_limits(OutOfRange)
 
 // Returns the entries for what could not follow.
 pub fn Report.left_behind(self) -> List<Entry> {
@@ -93,6 +97,9 @@ pub Warning is Shown {
   fn text(self) -> Text {
     match @reason {
       :other_points => "{@item} was resampled onto other points"
+      :not_a_number([]) => "{@item} isn't a number"
+      :not_a_number(at) => "{@item} at {at} isn't a number"
+      :outside_limits(outside) => "{@item}: {outside}"
     }
   }
 }

@@ -162,6 +162,7 @@ pub spec fn is_true_concern(
   opaque
   match concern {
     :other_points => is_untuned_and_moved(outcome, before, after, item)
+    :not_a_number(_) | :outside_limits(_) => false
   }
 }
 

@@ -1,6 +1,7 @@
 // The cases that came with the request for a transfer's warnings, and the edges of each.
 
-import calibration { Address, Definition, Entry, Report, Shape, Warning }
+import calibration { Address, Definition, Entry, OutOfRange, Report, Shape, Warning }
+import ./planning { controller, factory, factory_with }
 import ./steering { open }
 
 fn byte(name: Str, address: Address, take shape: Shape, max: F64) -> Definition {
@@ -55,4 +56,88 @@ test "a new map is warned of once, whichever of its axes move" {
   var tune = open(steering.redefined("assist", item => item.name = "boost"), steering.firmware())
   expect tune.transfer_from(source.working).warnings
     == [Warning { item: "boost", reason: :other_points }]
+}
+
+fn gain(max: F64) -> Definition {
+  Definition { name: "gain", address: 0x1000, shape: :constant, storage: :float32, min: 0.0, max }
+}
+
+fn max_torque() -> Definition { byte("max_torque", 0x1004, :constant, 12.0) }
+
+fn float(value: F64) -> List<u8> { copy F32(value).bits().le_bytes()[..] }
+
+// Returns the report of a transfer into firmware that is just like its source.
+fn transferred_alike(items: [Definition], bytes: [u8]) -> Report {
+  var tune = open(items, bytes)
+  tune.transfer_from(open(items, bytes).working)
+}
+
+test "erased flash is still copied, but with a warning for each item" {
+  var tune = open([gain(5.0), max_torque()], float(1.0) + [9])
+  report = tune.transfer_from(open([gain(5.0), max_torque()], [0xff; 5]).working)
+  expect tune.working.bytes == [0xff; 5]
+  expect report.entries.map(entry => entry.outcome) == [:copied, :copied]
+  expect report.left_behind() == []
+
+  outside = OutOfRange { at: [], value: 255.0, min: 0.0, max: 12.0 }
+  expect report.warnings == [
+    Warning { item: "gain", reason: :not_a_number([]) },
+    Warning { item: "max_torque", reason: :outside_limits(outside) },
+  ]
+
+  expect lines(report) == ["gain isn't a number", "max_torque: 255 is outside 0 to 12"]
+}
+
+test "a value on its limit has no warning, even if it replaces erased flash" {
+  var tune = open([gain(5.0), max_torque()], float(1.0) + [each(9, 0xff)])
+  expect tune.transfer_from(open([gain(5.0), max_torque()], float(2.0) + [12]).working).warnings
+    == []
+}
+
+test "a map's warning gives its first bad cell row by row, and not the first in memory" {
+  var tune = controller(factory())
+  report = tune.transfer_from(controller(factory_with(0x1013, [200, 5, 5, 101])).working)
+  expect report.entries.size == 5 and report.entries.all(entry => entry.outcome is :copied)
+
+  outside = OutOfRange { at: [0, 1], value: 101.0, min: 0.0, max: 100.0 }
+  expect report.warnings == [Warning { item: "assist", reason: :outside_limits(outside) }]
+  expect lines(report) == ["assist: 101 at [0, 1] is outside 0 to 100"]
+}
+
+test "the first bad cell decides the reason, and an infinity is outside the limits" {
+  (first, second, line) = each(
+    (F64.nan(), 101.0, "friction at [1] isn't a number"),
+    (-1.0, F64.nan(), "friction: -1 at [1] is outside 0 to 100"),
+    (F64.infinity(), 0.0, "friction: {F64.infinity()} at [1] is outside 0 to 100"),
+  )
+
+  bytes = concat([[0, 40, 80, 120], float(1.0), float(first), float(second), float(1.0)])
+  report = transferred_alike([speed(), Definition { ..friction(), storage: :float32 }], bytes)
+  expect lines(report) == [line]
+}
+
+test "a warning goes by the limits that an edit has" {
+  expect transferred_alike([gain(0.1)], float(0.1)).warnings == []
+
+  past = Definition { ..max_torque(), factor: 8.3 / 255.0, offset: -5.0, min: -5.0, max: 3.3 }
+  expect lines(transferred_alike([past], [0, 0, 0, 0, 255]))
+    == ["max_torque: 3.3000000000000007 is outside -5 to 3.3"]
+}
+
+test "an axis and the new firmware's own values are warned of too, all in order of address" {
+  items = [
+    speed(),
+    friction(),
+    byte("left", 0x1008, :constant, 12.0),
+    byte("new", 0x1009, :constant, 12.0),
+  ]
+
+  source = open([speed(), byte("left", 0x1004, :constant, 50.0)], [0, 40, 80, 255, 30])
+  var tune = open(items, [0, 60, 120, 200, 40, 30, 20, 0, 13, 14])
+  expect lines(tune.transfer_from(source.working)) == [
+    "speed: 255 at [3] is outside 0 to 200",
+    "friction was resampled onto other points",
+    "left: 13 is outside 0 to 12",
+    "new: 14 is outside 0 to 12",
+  ]
 }
