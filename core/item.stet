@@ -213,6 +213,18 @@ pub spec fn Item.is_within_limits(self, bytes: [u8]) -> Bool {
   }
 }
 
+// Whether a cell is the first, row by row, whose value isn't within the limits.
+pub spec fn Item.is_first_outside(self, bytes: [u8], row: Int, column: Int) -> Bool {
+  bytes.size == @end - @start
+    and 0 <= row < @rows
+    and 0 <= column < @columns
+    and not @encoding.allows(@value(bytes, row, column))
+    and (every r in 0..row {
+      every c in 0..@columns { @encoding.allows(@value(bytes, r, c)) }
+    })
+    and every c in 0..column { @encoding.allows(@value(bytes, row, c)) }
+}
+
 // Whether each cell holds exactly the word that it does in another item.
 pub spec fn Item.has_words_of(self, bytes: [u8], other: Item, other_bytes: [u8]) -> Bool {
   @rows == other.rows

@@ -137,6 +137,7 @@ pub spec fn are_true_warnings(
 ) -> Bool {
   identical(before.layout, after.layout)
     and entries.size >= after.layout.items.size
+    and is_in_order_of_address(warnings, after)
     and (every id, item in after.layout.items {
       needs_warning(entries[id].outcome, before, after, item)
         == any warning in warnings { warning.item == item.name() }
@@ -147,9 +148,22 @@ pub spec fn are_true_warnings(
     }
 }
 
+// The order is strict, so no item is warned of twice.
+pub spec fn is_in_order_of_address(warnings: [Warning], image: Image) -> Bool {
+  every later in 0..warnings.size {
+    every earlier in 0..later {
+      image.layout.find(warnings[earlier].item) is some(first)
+        and image.layout.find(warnings[later].item) is some(second)
+        and first < second
+    }
+  }
+}
+
 pub spec fn needs_warning(outcome: Outcome, before: Image, after: Image, item: Item) -> Bool {
   opaque
-  is_untuned_and_moved(outcome, before, after, item)
+  after.has(item)
+    and (is_untuned_and_moved(outcome, before, after, item)
+      or not item.is_within_limits(after.bytes_of(item)))
 }
 
 pub spec fn is_true_concern(
@@ -160,9 +174,19 @@ pub spec fn is_true_concern(
   item: Item,
 ) -> Bool {
   opaque
+
+  if not after.has(item) { return false }
+  bytes = after.bytes_of(item)
   match concern {
-    :other_points => is_untuned_and_moved(outcome, before, after, item)
-    :not_a_number(_) | :outside_limits(_) => false
+    :other_points =>
+      is_untuned_and_moved(outcome, before, after, item) and item.is_within_limits(bytes)
+    :not_a_number(at) => item.cell_at(at) returns (row, column)
+      and item.is_first_outside(bytes, row, column)
+      and item.value(bytes, row, column).is_nan()
+    :outside_limits(outside) => item.cell_at(outside.at) returns (row, column)
+      and item.is_first_outside(bytes, row, column)
+      and outside.value == item.value(bytes, row, column)
+      and identical((outside.min, outside.max), (item.definition.min, item.definition.max))
   }
 }
 

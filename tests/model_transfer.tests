@@ -1,14 +1,14 @@
 // Works out from the rules alone what a transfer has to do with each item, and judges the bytes and
 // the report by that.
 
-import calibration { Definition, Entry, Obstacle, Outcome, Warning }
+import calibration { Definition, Entry, Obstacle, OutOfRange, Outcome, Warning }
 import random
 import ./model {
   Wanted, any_firmware, blames_cell, blames_table, exactly, expect_kept, expect_readable,
   expect_stored, looked_up, open, with_values,
 }
 import ./plain { Firmware }
-import ./steps { meant, step_for }
+import ./steps { limits, meant, step_for }
 
 // What has to become of an item, as long as its values fit. A conversion holds the values to store,
 // and then the values as they were read.
@@ -138,6 +138,17 @@ fn warnings_for(
   var warnings = List<Warning>()
   if outcome is :added | :left_behind(_) and after.points(item) != factory.points(item) {
     warnings.push(Warning { item: item.name, reason: :other_points })
+  }
+
+  (low, high) = limits(item)
+  if after.positions(item).first_where(cell => not low <= after.value(item, cell) <= high)
+      is some(at) {
+    value = after.value(item, at)
+    outside = OutOfRange { at, value, min: item.min, max: item.max }
+    warnings.push(Warning {
+      item: item.name,
+      reason: if value.is_nan() { :not_a_number(at) } else { :outside_limits(outside) },
+    })
   }
 
   warnings
