@@ -21,8 +21,8 @@ None.
 12. From when an item is locked until it's unlocked, its bytes in the working image don't change. If it's
     a table, neither do those of its axes.
 13. Locking and unlocking change neither image, and nothing else changes which items are locked.
-14. After a transfer, an item has a warning just if it's a table that got no tuned values and whose
-    points have changed.
+14. After a transfer, an item has a warning just if it holds a value outside its limits or one that isn't
+    a number, or is a table that got no tuned values and whose points have changed.
 
 ## Other rules
 - A value halfway between two steps goes to the even stored number. With 32-bit numbers of many
@@ -58,6 +58,7 @@ None.
   that is nearest to a new limit counts as that limit, so 0.1f follows into a limit of 0.1.
 - A table whose axis is redefined and gets other points, by however little, is resampled and not copied.
 - A table with no tuned values is warned of if its points change, even if its values stay the same.
+- An infinity is warned of as outside the limits, and so is a step that reads a hair past one.
 - An unchanged definition keeps its old value, even if nobody tuned it and the new default differs.
 - An axis whose number of points has changed keeps the new firmware's points.
 - A table follows only if its axes have the same names and units as before.

@@ -85,6 +85,11 @@ image. Each has the `item` and a `reason`, and prints as a sentence:
 | Reason | Meaning |
 |-|-|
 | `other_points` | It's a table that is new or could not follow, and the transfer changed the points of one of its axes. Its values were resampled, which can cut off an end. |
+| `not_a_number(at)` | The item now holds a value that isn't a number, as erased flash does in a float. `at` is its cell. |
+| `outside_limits(value)` | The item now holds a value outside the limits that an edit has. `value.at` is its cell, and `value.value` is what it holds. |
+
+An item gets one warning at most, for its first such cell, row by row. The value may have been copied, or
+may be the new firmware's own.
 
 ## Locking what's signed off
 
@@ -191,6 +196,9 @@ Of a call of `transfer_from` that succeeds (core/transfer_rules.stet has the rul
 - An item is left behind only if it was removed, or its shape, unit or axes really differ, or no step
   was found for one of its values, or its points would no longer increase. Like an added item, it then
   keeps the values that the working image had before the transfer, resampled if its axes have moved.
+- An item has a warning just if it holds a value that isn't a number or is outside its limits, or is a
+  table that got no tuned values and whose points have changed. It has only one, and they're in order of
+  address. Each reason is true, and if the item has such a value, it gives the first one, row by row.
 
 Of `plan_for`, if the car takes each write whole and each batch's writes in order, and nothing else changes
 its bytes after you read them (core/sending.stet has the rules in full):

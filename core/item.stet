@@ -209,8 +209,34 @@ pub spec fn Item.holds(self, bytes: [u8], values: [F64]) -> Bool {
 
 pub spec fn Item.is_within_limits(self, bytes: [u8]) -> Bool {
   bytes.size == @end - @start and every row in 0..@rows {
-    every column in 0..@columns { @encoding.allows(@value(bytes, row, column)) }
+    every column in 0..@columns { @is_within_limits_at(bytes, row, column) }
   }
+}
+
+spec fn Item.is_within_limits_at(self, bytes: [u8], row: Int, column: Int) -> Bool {
+  opaque
+
+  require bytes.size == @end - @start, 0 <= row < @rows, 0 <= column < @columns
+
+  @encoding.allows(@value(bytes, row, column))
+}
+
+// Returns the first cell, row by row, whose value isn't within the limits. A NaN never is.
+pub fn Item.find_outside(self, bytes: [u8]) -> (Int, Int)? {
+  require bytes.size == @end - @start
+  claim (result is none) == @is_within_limits(bytes)
+  claim if result is some((row, column)) { @is_first_outside(bytes, row, column) }
+
+  for row in 0..@rows {
+    for column in 0..@columns {
+      if not @encoding.allows(@value(bytes, row, column)) {
+        prove not @is_within_limits_at(bytes, row, column)
+        return (row, column)
+      }
+    }
+  }
+
+  none
 }
 
 // Whether a cell is the first, row by row, whose value isn't within the limits.
@@ -218,11 +244,11 @@ pub spec fn Item.is_first_outside(self, bytes: [u8], row: Int, column: Int) -> B
   bytes.size == @end - @start
     and 0 <= row < @rows
     and 0 <= column < @columns
-    and not @encoding.allows(@value(bytes, row, column))
+    and not @is_within_limits_at(bytes, row, column)
     and (every r in 0..row {
-      every c in 0..@columns { @encoding.allows(@value(bytes, r, c)) }
+      every c in 0..@columns { @is_within_limits_at(bytes, r, c) }
     })
-    and every c in 0..column { @encoding.allows(@value(bytes, row, c)) }
+    and every c in 0..column { @is_within_limits_at(bytes, row, c) }
 }
 
 // Whether each cell holds exactly the word that it does in another item.

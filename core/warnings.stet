@@ -3,7 +3,9 @@
 import ./image { Image }
 import ./item { Item }
 import ./report { Concern, Entry, Outcome, Warning }
-import ./transfer_rules { are_true_warnings, is_true_concern, needs_warning }
+import ./transfer_rules {
+  are_true_warnings, is_in_order_of_address, is_true_concern, needs_warning,
+}
 
 // `before` and `after` are the new firmware's image, and the entries begin with those of its items.
 pub fn warnings_for(entries: [Entry], before: Image, after: Image) -> List<Warning> {
@@ -23,6 +25,8 @@ pub fn warnings_for(entries: [Entry], before: Image, after: Image) -> List<Warni
         and is_true_concern(warning.reason, entries[done].outcome, before, after, after.item(done))
     }
 
+    invariant is_in_order_of_address(warnings, after)
+
     if concern_about(item, entries[id].outcome, before, after) is some(reason) {
       warnings.push(Warning { item: item.name(), reason })
     }
@@ -31,10 +35,17 @@ pub fn warnings_for(entries: [Entry], before: Image, after: Image) -> List<Warni
   warnings
 }
 
+// An item has one concern at most, since resampling never gives a value outside the limits.
 fn concern_about(item: Item, outcome: Outcome, before: Image, after: Image) -> Concern? {
   proved require before.has(item), after.has(item)
   claim (result is not none) == needs_warning(outcome, before, after, item)
   claim if result is some(concern) { is_true_concern(concern, outcome, before, after, item) }
+
+  bytes = after.bytes_of(item)
+  if item.find_outside(bytes) is some((row, column)) {
+    outside = item.out_of_range(row, column, item.value(bytes, row, column))
+    return if outside.value.is_nan() { :not_a_number(outside.at) } else { :outside_limits(outside) }
+  }
 
   is_untuned = outcome is :added | :left_behind(_)
   if is_untuned and item.is_table() and before.grid(item) != after.grid(item) {

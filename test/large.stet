@@ -96,11 +96,26 @@ fn main() {
   ] {
     var next = open(byte_order, order, factor)
     report = timed(what, () => next.transfer_from(tune.working))
-    check(report.left_behind().is_empty(), what)
+    check(report.left_behind().is_empty() and report.warnings.is_empty(), what)
     for index in 0..maps { check(next.working.values("map {index}") == slope(7), what) }
   }
 
+  check_warnings(tune)
   check_locks(edit tune)
+}
+
+// The old constants are erased, and every map is new and is put on the tuned speeds.
+fn check_warnings(tuned: Tune) {
+  var description = build(:little, :rows_first, 0.1).0, bytes = copy tuned.working.bytes
+  description.items.truncate(2 + constants)
+  for edit byte in bytes[4 * points..] { byte = 0xff }
+  source = Tune(Layout(description), bytes)
+
+  var next = open(:little, :rows_first, 0.1)
+  report =
+    timed("transfer with a warning for all but the axes", () => next.transfer_from(source.working))
+  check(report.warnings.count(each => each.reason is :outside_limits(_)) == constants, "the erased")
+  check(report.warnings.count(each => each.reason is :other_points) == maps, "the new maps")
 }
 
 // The speeds have moved, so the one map that's locked holds them back, and the rest are resampled.
