@@ -41,7 +41,7 @@ the `base_address` of the image's first byte, a `byte_order` of `little` or `big
 | Field | Meaning |
 |-|-|
 | `name` | Unique. A transfer matches items by it. |
-| `address` | A number, or text such as `"0x0800C000"`. Items may not overlap. |
+| `address` | A number, or hex text such as `"0x0800C000"`. Text without the `0x` is refused, here and in `base_address`. Items may not overlap. |
 | `shape` | `"constant"`, `{"axis": 8}`, `{"curve": "speed"}` or `{"map": {"rows": "speed", "columns": "torque", "order": "rows_first"}}`. The other order is `columns_first`. Tables share an axis by naming it. |
 | `storage` | `uint8`, `int8`, `uint16`, `int16`, `uint32`, `int32` or `float32` |
 | `factor`, `offset` | The physical value is the stored number times `factor`, plus `offset`. They default to 1 and 0. |

@@ -1,6 +1,7 @@
 // What a team writes down about one build of its firmware, in code or in JSON. Nothing here has
 // been checked yet. That happens when a Layout is made from it.
 
+import format
 import json { Json }
 import ./encoding { Encoding, Storage }
 import ./words { ByteOrder }
@@ -63,19 +64,35 @@ pub type Order = rows_first | columns_first
 // JSON has an address as a number, or as text such as "0x0800C000".
 pub type Address = distinct u32
 
+const address_misfit = "must be an address of 32 bits, as a number or as text that begins with 0x"
+
 pub Address is Shown, FromText {
-  is_number = true
-  misfit = "must be an address of 32 bits"
+  misfit = address_misfit
 
   fn text(self) -> Text { "0x{u32(self).hex(8)}" }
 
-  fn read(text: Str) -> Address? {
-    number = if text.strip_prefix("0x") is some(digits) {
-      digits.parse_digits(16)
+  // Without the 0x, nothing says whether "20000010" is hex, as in a symbol list, or decimal.
+  fn read(text: Str) -> Address? { address_in(try text.strip_prefix("0x"), 16) }
+}
+
+// FromText's `is_number` would give `read` a number's digits, just as if they had been in quotes.
+pub Address is Json {
+  fn put_to(self, edit out: json.Out, _: format.Levels) { out.put_text("{self}") }
+
+  fn get_from<I: format.Reader of json.In>(edit input: I, _: format.Levels) -> Address? {
+    // The cases are in the order of format.Kind: a boolean, a number, a string, a list and a map.
+    (number, text) = (0, 1)
+    written_as = try input.case_by_kind([none, number, text, none, none], [:number, :string])
+    address = if written_as == number {
+      address_in(try input.digits(), 10)
     } else {
-      text.parse_digits(10)
+      Address.read(try input.text_to_read())
     }
 
-    Address(try u32.of(try number))
+    input.read_or_unfit(address, address_misfit)
   }
+}
+
+fn address_in(digits: Str, radix: Int) -> Address? {
+  Address(try u32.of(try digits.parse_digits(radix)))
 }
