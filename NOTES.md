@@ -57,7 +57,6 @@ None.
 - An item follows in a transfer whole or not at all, and is never clamped to new limits. But the float
   that is nearest to a new limit counts as that limit, so 0.1f follows into a limit of 0.1.
 - A table whose axis is redefined and gets other points, by however little, is resampled and not copied.
-- A table with no tuned values is warned of if its points change, even if its values stay the same.
 - An infinity is warned of as outside the limits, and so is a step that reads a hair past one.
 - An unchanged definition keeps its old value, even if nobody tuned it and the new default differs.
 - An axis whose number of points has changed keeps the new firmware's points.

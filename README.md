@@ -88,8 +88,8 @@ image. Each has the `item` and a `reason`, and prints as a sentence:
 | `not_a_number(at)` | The item now holds a value that isn't a number, as erased flash does in a float. `at` is its cell. |
 | `outside_limits(value)` | The item now holds a value outside the limits that an edit has. `value.at` is its cell, and `value.value` is what it holds. |
 
-An item gets one warning at most, for its first such cell, row by row. The value may have been copied, or
-may be the new firmware's own.
+An item gets one warning at most. If it has several bad values, that's for the first, row by row. A bad
+value may have been copied, or may be the new firmware's own.
 
 ## Locking what's signed off
 
@@ -231,14 +231,16 @@ says which calls have to be accepted, which step each cell has to get, and what 
 Other tests draw floats with offsets, and tunes that land exactly on a new limit. Plans for random
 cars are compared with a slow model, and sent in shuffled batches, with a new plan after every write.
 Locks are mixed with the other calls at random, and each edit is compared with that of a twin with none.
+Addresses are drawn at random, and written in JSON as numbers and as text with and without `0x`.
 Indexes and integer arithmetic that aren't proved are checked at run time.
 
 ## Speed
 
 test/large.stet times a 2 MB image with 10,000 constants and 1,000 maps of 32 by 32. On one core, an
 edit of a cell took about 40 ns, moving an axis that all the maps share took 30 ms, and a transfer took
-from 4 ms (nothing changed) to 30 ms (everything rescaled). Looking for a lock adds about 2 ns to an
-edit, and `revert_all` took 30 ms when a locked map held back the shared axis.
+from 10 ms (nothing changed) to 30 ms (everything rescaled), of which about 6 ms is looking for warnings.
+Looking for a lock adds about 2 ns to an edit, and `revert_all` took 30 ms when a locked map held back the
+shared axis.
 
 test/large_plan.stet times plans for 2 MB images in which every value has changed. With maps of 32 by 32,
 a plan took 25 ms for writes of 8 bytes and 90 ms for writes of 1. The slowest was two million constants
