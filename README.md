@@ -99,8 +99,9 @@ tune.set("damping", 4.0, at: [0]) catch problem { Console.print("{problem}") }  
 tune.revert_all()  // Throws away the experiments, and keeps damping.
 ```
 
-Setting or reverting a locked item is refused with the reason `locked`, and so is any transfer into a
-tune that has a lock. Locks aren't stored anywhere, and a tune opens with none.
+Setting or reverting a locked item is refused with the reason `locked`, even if its values would stay the
+same, and so is any transfer into a tune that has a lock. Locks aren't stored anywhere, so a tune opens
+with none, and they don't follow in a transfer.
 
 A table's values only mean something at its axes' points, so a locked table holds its axes too:
 - Setting or reverting one of them is refused with the reason `locked` if any of its bytes would change.
@@ -132,7 +133,7 @@ If there's no plan, the call fails with a `Refusal`, which also prints as a sent
 
 | Refusal | Meaning |
 |-|-|
-| `write_size_below_one` | `max_write` is 0 or less. |
+| `write_size_below_one` | `max_write` is 0 or less, even if nothing has changed. |
 | `wrong_car_size(size)` | The car's bytes are longer or shorter than the image, which has this size. |
 | `other_firmware(address)` | A byte that belongs to no item differs, and this is the lowest. |
 | `car_axis_not_increasing(axis, point)` | An axis in the car isn't finite and strictly increasing. |
