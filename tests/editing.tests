@@ -1,15 +1,6 @@
-import calibration { Definition, MapAxes, Problem, Tune }
+import calibration { Definition, MapAxes }
+import ./helpers { refusal }
 import ./steering
-
-// Makes an edit that has to be refused without changing a byte, and returns the message.
-fn refusal(take tune: Tune, change: fn(edit Tune) fails Problem) -> Text {
-  before = copy tune.working.bytes
-  change(edit tune) catch problem {
-    return if tune.working.bytes == before { "{problem}" } else { "the bytes changed" }
-  }
-
-  "accepted"
-}
 
 test "an edit changes just its own bytes, and not the reference" {
   var tune = steering.tune(), expected = steering.firmware()
@@ -29,25 +20,29 @@ test "a whole map is given row by row, and stored in its own order" {
 }
 
 test "an edit that is out of range changes no bytes" {
-  tune = steering.tune()
-  expect refusal(tune, t => t.set("max_torque", 12.001)) == "max_torque: 12.001 is outside 0 to 12"
-  expect refusal(tune, t => t.set("max_torque", F64.nan())) == "max_torque: NaN is outside 0 to 12"
-  expect refusal(tune, t => t.set("speed", 201.0, [2])) == "speed: 201 at [2] is outside 0 to 200"
-  expect refusal(tune, t => t.set_values("assist", [1.0, 2.0, 3.0, 4.0, 5.0, 101.0]))
+  var tune = steering.tune()
+  expect refusal(edit tune, t => t.set("max_torque", 12.001))
+    == "max_torque: 12.001 is outside 0 to 12"
+  expect refusal(edit tune, t => t.set("max_torque", F64.nan()))
+    == "max_torque: NaN is outside 0 to 12"
+  expect refusal(edit tune, t => t.set("speed", 201.0, [2]))
+    == "speed: 201 at [2] is outside 0 to 200"
+  expect refusal(edit tune, t => t.set_values("assist", [1.0, 2.0, 3.0, 4.0, 5.0, 101.0]))
     == "assist: 101 at [2, 1] is outside -100 to 100"
 
-  loose = steering.open(steering.redefined("damping", item => item.max = 99.0), steering.firmware())
-  expect refusal(loose, t => t.set("damping", 26.0, [0]))
+  var loose =
+    steering.open(steering.redefined("damping", item => item.max = 99.0), steering.firmware())
+  expect refusal(edit loose, t => t.set("damping", 26.0, [0]))
     == "damping: 26 at [0] doesn't fit its storage"
 }
 
 test "an edit of the wrong shape changes no bytes" {
-  tune = steering.tune()
-  expect refusal(tune, t => t.set("boost", 1.0)) == "no item is named boost"
-  expect refusal(tune, t => t.set("assist", 1.0))
+  var tune = steering.tune()
+  expect refusal(edit tune, t => t.set("boost", 1.0)) == "no item is named boost"
+  expect refusal(edit tune, t => t.set("assist", 1.0))
     == "that position isn't in assist, whose shape is [3, 2]"
-  expect refusal(tune, t => t.set_values("speed", [1.0, 2.0])) == "speed needs 3 values"
-  expect refusal(tune, t => t.set_values("max_torque", [])) == "max_torque needs 1 value"
+  expect refusal(edit tune, t => t.set_values("speed", [1.0, 2.0])) == "speed needs 3 values"
+  expect refusal(edit tune, t => t.set_values("max_torque", [])) == "max_torque needs 1 value"
 }
 
 test "a shared axis takes all of its tables with it" {
@@ -77,15 +72,15 @@ test "a map that has one axis for both directions is resampled in both" {
 }
 
 test "an axis has to increase, even after it is rounded" {
-  tune = steering.tune()
+  var tune = steering.tune()
   message = "the axis speed isn't strictly increasing at point 2"
-  expect refusal(tune, t => t.set("speed", each(120.0, 119.6, 150.0), [1])) == message
-  expect refusal(tune, t => t.set_values("speed", [0.0, 9.8, each(10.2, 9.8, 5.0)])) == message
+  expect refusal(edit tune, t => t.set("speed", each(120.0, 119.6, 150.0), [1])) == message
+  expect refusal(edit tune, t => t.set_values("speed", [0.0, 9.8, each(10.2, 9.8, 5.0)])) == message
 }
 
 test "if the last table can't follow its axis, nothing changes until it is mended" {
   var tune = steering.open(steering.definitions(), steering.patched(17, 127))
-  expect refusal(tune, t => t.set("speed", 20.0, [1]))
+  expect refusal(edit tune, t => t.set("speed", 20.0, [1]))
     == "assist: 127 at [2, 1] is outside -100 to 100"
 
   tune.set("assist", 20.0, at: [2, 1])

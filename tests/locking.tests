@@ -1,31 +1,29 @@
 // The cases that came with the request for locks, and what a lock means for a table and its axes.
 
-import calibration { OutOfRange, Problem, Tune }
+import calibration { OutOfRange, Problem }
+import ./helpers { refusal }
 import ./planning { controller, factory, factory_with, shown, with_new_speeds }
 import ./steering
-
-// Expects a call to be refused because of an item's lock, and to change nothing.
-fn expect_stopped_by(item: Str, tune: Tune, call: fn(edit Tune) fails Problem) {
-  var after = copy tune
-  call(edit after) catch problem {
-    expect problem == Problem { item, reason: :locked } and "{problem}" == "{item} is locked"
-    expect after.working.bytes == tune.working.bytes and after.locked() == tune.locked()
-    return
-  }
-
-  panic("the call was accepted")
-}
 
 test "a locked item can't be set or reverted until it's unlocked" {
   var tune = controller(factory())
   tune.lock("gain")
-  expect_stopped_by("gain", tune, t => t.set("gain", 3.0))
-  expect_stopped_by("gain", tune, t => t.set("gain", 2.55))
-  expect_stopped_by("gain", tune, t => t.set_values("gain", [3.0]))
-  expect_stopped_by("gain", tune, t => t.revert("gain"))
+  expect refusal(edit tune, t => t.set("gain", 3.0)) == "gain is locked"
+  expect refusal(edit tune, t => t.set("gain", 2.55)) == "gain is locked"
+  expect refusal(edit tune, t => t.set_values("gain", [3.0])) == "gain is locked"
+  expect refusal(edit tune, t => t.revert("gain")) == "gain is locked"
   tune.unlock("gain")
   tune.set("gain", 3.0)
   expect tune.working.get("gain") == 3.0
+}
+
+test "a lock's refusal has the reason `locked`, whichever call it stops" {
+  var tune = controller(factory())
+  tune.lock("damping")
+  locked = Problem { item: "damping", reason: :locked }
+  expect tune.set("damping", 11.0, [0]) fails problem and problem == locked
+  expect tune.set("speed", 41.0, [1]) fails problem and problem == locked
+  expect tune.transfer_from(controller(factory()).working) fails problem and problem == locked
 }
 
 test "locks are listed in order of address, and don't add up" {
@@ -47,7 +45,7 @@ test "other items are edited as before, even the tables of a locked axis" {
   tune.set_values("speed", [0.0, 100.0, 130.0, 160.0])
   expect tune.working.values("damping") == [10.0, 35.0, 40.0, 40.0]
   tune.lock("speed")
-  expect_stopped_by("speed", tune, t => t.set("speed", 90.0, [1]))
+  expect refusal(edit tune, t => t.set("speed", 90.0, [1])) == "speed is locked"
   tune.set("damping", 12.0, [0])
   expect tune.working.values("damping") == [12.0, 35.0, 40.0, 40.0]
 }
@@ -67,7 +65,7 @@ test "a transfer is refused by the lowest lock in its target, and carries no loc
   first.set("gain", 3.0)
   first.lock("gain")
   for name in ["assist", "torque"] { second.lock(name) }
-  expect_stopped_by("torque", second, t => { _ = t.transfer_from(first.working) })
+  expect refusal(edit second, t => { _ = t.transfer_from(first.working) }) == "torque is locked"
   for name in ["assist", "torque"] { second.unlock(name) }
   report = second.transfer_from(first.working)
   expect report.entries.size == 5 and report.entries.all(entry => entry.outcome is :copied)
@@ -79,22 +77,23 @@ test "an axis can't be moved under a locked table" {
   tune.set("assist", 7.0, [1, 0])
   name = each("damping", "assist")
   tune.lock(name)
-  expect_stopped_by(name, tune, t => t.set("speed", 60.0, [1]))
-  expect_stopped_by(name, tune, t => t.set_values("speed", [0.0, 100.0, 130.0, 160.0]))
+  expect refusal(edit tune, t => t.set("speed", 60.0, [1])) == "{name} is locked"
+  expect refusal(edit tune, t => t.set_values("speed", [0.0, 100.0, 130.0, 160.0]))
+    == "{name} is locked"
 }
 
 test "an axis can't be reverted under a locked table" {
   var tune = with_new_speeds()
   tune.lock("damping")
-  expect_stopped_by("damping", tune, t => t.revert("speed"))
+  expect refusal(edit tune, t => t.revert("speed")) == "damping is locked"
 }
 
 test "an axis is held until the last of its tables is unlocked, and the lowest is named" {
   var tune = controller(factory())
   for name in ["assist", "damping"] { tune.lock(name) }
-  expect_stopped_by("damping", tune, t => t.set("speed", 200.0, [3]))
+  expect refusal(edit tune, t => t.set("speed", 200.0, [3])) == "damping is locked"
   tune.unlock("damping")
-  expect_stopped_by("assist", tune, t => t.set("speed", 60.0, [1]))
+  expect refusal(edit tune, t => t.set("speed", 60.0, [1])) == "assist is locked"
   tune.unlock("assist")
   tune.set("speed", 60.0, [1])
   expect tune.changed() == ["speed", "damping"]
@@ -204,8 +203,8 @@ test "a locked table holds its axes until it's unlocked" {
   var tune = controller(factory())
   tune.set("damping", 60.0, [3])
   tune.lock("damping")
-  expect_stopped_by("damping", tune, t => t.set("speed", 200.0, [3]))
-  expect_stopped_by("damping", tune, t => t.set("speed", 41.0, [1]))
+  expect refusal(edit tune, t => t.set("speed", 200.0, [3])) == "damping is locked"
+  expect refusal(edit tune, t => t.set("speed", 41.0, [1])) == "damping is locked"
   tune.set("speed", 40.0, [1])
   tune.set("torque", 20.0, [1])
   expect tune.locked() == ["damping"]
@@ -221,7 +220,7 @@ test "no revert moves a locked table's last point, though its values would stay"
   tune.set_values("damping", [10.0, 20.0, 30.0, 80.0])
   tune.set("gain", 3.0)
   tune.lock("damping")
-  expect_stopped_by("damping", tune, t => t.revert("speed"))
+  expect refusal(edit tune, t => t.revert("speed")) == "damping is locked"
   tune.revert_all()
   expect tune.working.get("gain") == 2.55
   expect tune.working.values("speed") == [0.0, 40.0, 80.0, 90.0]
@@ -233,7 +232,7 @@ test "a flat table holds its axes too, and their other tables are reverted onto 
   speeds = [0.0, 100.0, 130.0, 160.0]
   var tune = controller(factory())
   tune.lock("assist")
-  expect_stopped_by("assist", tune, t => t.set_values("speed", speeds))
+  expect refusal(edit tune, t => t.set_values("speed", speeds)) == "assist is locked"
   tune.unlock("assist")
   tune.set_values("speed", speeds)
   tune.set("damping", 50.0, [0])
@@ -263,10 +262,7 @@ test "reverting everything does the same wherever the locked tables lie" {
   expect tune.working.values("speed") == [0.0, 44.0, 80.0, 120.0]
   expect tune.working.values("torque") == [0.0, 11.0]
   expect tune.working.bytes == before
-  expect_stopped_by("assist", tune, t => t.revert("torque"))
-  expect_stopped_by(
-    if is_damping_last { "assist" } else { "damping" },
-    tune,
-    t => t.revert("speed"),
-  )
+  expect refusal(edit tune, t => t.revert("torque")) == "assist is locked"
+  lowest = if is_damping_last { "assist" } else { "damping" }
+  expect refusal(edit tune, t => t.revert("speed")) == "{lowest} is locked"
 }

@@ -1,7 +1,8 @@
 // Works out from the rules alone what each call has to do, and judges the package's bytes by that.
 
-import calibration { Definition, Layout, Problem, Tune }
+import calibration { Definition, Problem, Tune }
 import random { Rng }
+import ./helpers { open }
 import ./plain { Firmware, pick, random_firmware }
 import ./realistic { realistic_firmware, typical_value }
 import ./steps { bits_at, limits, meant, number_at, reading, rough_step, step_for }
@@ -118,8 +119,6 @@ pub fn expect_readable(tune: Tune, before: Firmware) -> Firmware {
   expect restored.bytes == before.bytes
   after
 }
-
-pub fn open(firmware: Firmware) -> Tune { Tune(Layout(firmware.description), firmware.bytes) }
 
 // The simple firmware is good at ties, and at axes that happen to have the same points.
 pub fn any_firmware(edit rng: Rng, is_realistic: Bool, earlier: [Definition]) -> Firmware {

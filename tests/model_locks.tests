@@ -3,7 +3,8 @@
 
 import calibration { Definition, Problem, Tune }
 import random { Rng }
-import ./model { any_firmware, awkward_value, blames_table, expect_kept, expect_readable, open }
+import ./helpers { open, refusal }
+import ./model { any_firmware, awkward_value, blames_table, expect_kept, expect_readable }
 import ./plain { Firmware, pick }
 
 // What the tune should hold. The locked items are in order of address.
@@ -22,12 +23,6 @@ fn State.twin(self, tune: Tune) -> Tune {
   var twin = copy tune
   for item in @locked { twin.unlock(item.name) }
   twin
-}
-
-// The problems are compared as text, since they may hold a NaN.
-fn refusal(edit tune: Tune, call: fn(edit Tune) fails Problem) -> Text? {
-  call(edit tune) catch problem { return "{problem}" }
-  none
 }
 
 fn expect_like_twin(

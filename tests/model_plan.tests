@@ -1,13 +1,12 @@
 // Plans for random cars. A slow model says which writes and batches there have to be, and a car
 // that takes them is looked at after every write.
 
-import calibration { Address, Batch, Definition, Image, Layout, Refusal, Tune, Write }
+import calibration { Address, Batch, Definition, Refusal, Write }
 import random { Rng }
+import ./helpers { open }
 import ./plain { Firmware, pick, width }
 import ./realistic { random_words, realistic_firmware }
 import ./steps { limits }
-
-fn open(firmware: Firmware) -> Image { Tune(Layout(firmware.description), firmware.bytes).working }
 
 fn base(firmware: Firmware) -> Int { Int(firmware.description.base_address) }
 
@@ -163,7 +162,7 @@ test "a plan or its refusal is the one that the model gives" (seed: u64) {
   var rng = random.new(seed)
   (image, car, max_write) = random_request(edit rng)
   reasons = refusals(image, car, max_write)
-  opened = open(image)
+  opened = open(image).working
   plan = opened.plan_for(car.bytes, max_write) catch refusal {
     expect reasons.has(summary(refusal))
     return
@@ -180,7 +179,7 @@ test "the car is safe after each write, in any order of batches, and can be plan
   (image, car, max_write) = random_request(edit rng)
   if not refusals(image, car, max_write).is_empty() { return }
 
-  opened = open(image)
+  opened = open(image).working
   var plan = opened.plan_for(car.bytes, max_write), now = copy car
   rng.shuffle(edit plan)
   for batch in plan {

@@ -3,9 +3,10 @@
 
 import calibration { Definition, Entry, Obstacle, OutOfRange, Outcome, Warning }
 import random
+import ./helpers { open }
 import ./model {
   Wanted, any_firmware, blames_cell, blames_table, exactly, expect_kept, expect_readable,
-  expect_stored, looked_up, open, with_values,
+  expect_stored, looked_up, with_values,
 }
 import ./plain { Firmware }
 import ./steps { limits, meant, step_for }

@@ -1,24 +1,8 @@
 // The cases that came with the request for plans, and the edges of each refusal.
 
-import calibration {
-  Address, Batch, Definition, Description, Image, Layout, MapAxes, OutOfRange, Refusal, Shape,
-  Storage, Tune,
-}
+import calibration { Batch, Definition, Image, MapAxes, OutOfRange, Refusal, Tune }
 import codec
-
-fn define(
-  name: Str,
-  address: Address,
-  take shape: Shape,
-  storage: Storage,
-  max: F64,
-) -> Definition {
-  Definition { name, address, shape, storage, min: 0.0, max }
-}
-
-fn open(base_address: Address, items: [Definition], bytes: [u8]) -> Tune {
-  Tune(Layout(Description { base_address, byte_order: :little, items }), bytes)
-}
+import ./helpers { define, tune_of }
 
 pub fn factory() -> List<u8> {
   concat([
@@ -47,7 +31,7 @@ pub fn controller(bytes: [u8]) -> Tune {
     define("assist", 0x1012, :map(axes), :uint8, 100.0),
   ]
 
-  open(0x1000, items, bytes)
+  tune_of(items, bytes)
 }
 
 pub fn with_new_speeds() -> Tune {
@@ -129,7 +113,8 @@ test "tables on an unchanged axis get a batch each" {
 
 test "an axis is ordered by its physical points" {
   car: List<u8> = [0, 0xf6, 0xec]
-  var tune = open(0, [Definition { ..define("x", 0, :axis(3), :int8, 100.0), factor: -1.0 }], car)
+  var tune =
+    tune_of([Definition { ..define("x", 0, :axis(3), :int8, 100.0), factor: -1.0 }], car, 0)
   tune.set_values("x", [15.0, 25.0, 35.0])
   expect shown(tune.working, car, 1) == ["x: dd at 2, e7 at 1, f1 at 0"]
 }
@@ -152,13 +137,13 @@ test "other firmware is refused at the lowest address that differs" {
 
 test "bytes are compared before the first item, after the last, and past the last address" {
   items = each([define("x", 0xffff_ffff, :constant, :uint8, 9.0)].list(), [])
-  image = open(0xffff_fffe, items, [0, 0, 0]).working
+  image = tune_of(items, [0, 0, 0], 0xffff_fffe).working
   expect image.plan_for([1, 0, 1], 1) fails :other_firmware(0xffff_fffe)
   expect image.plan_for([0, 0, 1], 1) fails :other_firmware(0x1_0000_0000)
 }
 
 test "an item at the last address can be written" {
-  image = open(0xffff_fffe, [define("x", 0xffff_fffe, :axis(2), :uint8, 9.0)], [1, 2]).working
+  image = tune_of([define("x", 0xffff_fffe, :axis(2), :uint8, 9.0)], [1, 2], 0xffff_fffe).working
   expect shown(image, [0, 1], 1) == ["x: 02 at ffffffff, 01 at fffffffe"]
 }
 
@@ -166,7 +151,7 @@ test "an axis in the car has to be finite and strictly increasing" {
   expect controller(factory()).working
     .plan_for(factory_with(0x1006, [each(100, 80)]), 8) fails :car_axis_not_increasing("speed", 2)
 
-  image = open(0, [define("x", 0, :axis(1), :float32, 9.0)], [0; 4]).working
+  image = tune_of([define("x", 0, :axis(1), :float32, 9.0)], [0; 4], 0).working
   bits: u32 = each(0xffff_ffff, 0x7f80_0000)
   expect image.plan_for(bits.le_bytes(), 8) fails :car_axis_not_increasing("x", 0)
 }
@@ -194,7 +179,7 @@ test "a refusal names a map's cell by its row and column" {
 }
 
 test "a float that an edit put on its limit can be sent" {
-  var tune = open(0, [define("x", 0, :constant, :float32, 0.1)], [0; 4])
+  var tune = tune_of([define("x", 0, :constant, :float32, 0.1)], [0; 4], 0)
   tune.set("x", 0.1)
   expect shown(tune.working, [0; 4], 4) == ["x: cdcccc3d at 0"]
 }

@@ -1,10 +1,9 @@
 // Makes random edits and transfers on random firmware, and judges the bytes by the plain reading.
 
-import calibration { Definition, Layout, Tune }
+import calibration { Definition, Tune }
 import random { Rng }
+import ./helpers { open }
 import ./plain { Firmware, half_step, random_firmware }
-
-fn open(firmware: Firmware) -> Tune { Tune(Layout(firmware.description), firmware.bytes) }
 
 fn is_increasing(points: [F64]) -> Bool {
   every i in 1..points.size { points[i - 1] < points[i] }

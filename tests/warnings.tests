@@ -1,16 +1,13 @@
 // The cases that came with the request for a transfer's warnings, and the edges of each.
 
-import calibration { Address, Definition, Entry, OutOfRange, Report, Shape, Warning }
+import calibration { Definition, Entry, OutOfRange, Report, Warning }
+import ./helpers { define, tune_of }
 import ./planning { controller, factory, factory_with }
-import ./steering { open }
+import ./steering
 
-fn byte(name: Str, address: Address, take shape: Shape, max: F64) -> Definition {
-  Definition { name, address, shape, storage: :uint8, min: 0.0, max }
-}
+fn speed() -> Definition { define("speed", 0x1000, :axis(4), :uint8, 200.0) }
 
-fn speed() -> Definition { byte("speed", 0x1000, :axis(4), 200.0) }
-
-fn friction() -> Definition { byte("friction", 0x1004, :curve("speed"), 100.0) }
+fn friction() -> Definition { define("friction", 0x1004, :curve("speed"), :uint8, 100.0) }
 
 fn lines(report: Report) -> List<Text> { report.warnings.map(warning => "{warning}") }
 
@@ -18,8 +15,8 @@ test "a table with no tuned values is warned of if it's put on other points" {
   is_new = each(true, false)
   var old_items: List<Definition> = [speed()]
   if not is_new { old_items.push(Definition { ..friction(), unit: "Nm" }) }
-  source = open(old_items, [0, 40, 80, 120, 1, 2, 3, 4])
-  var tune = open([speed(), friction()], [0, 60, 120, 200, 40, 30, 20, 0])
+  source = tune_of(old_items, [0, 40, 80, 120, 1, 2, 3, 4])
+  var tune = tune_of([speed(), friction()], [0, 60, 120, 200, 40, 30, 20, 0])
   report = tune.transfer_from(source.working)
   expect tune.working.bytes == [0, 40, 80, 120, 40, 33, 27, 20]
   expect report.entries == [
@@ -36,14 +33,14 @@ test "a table with no tuned values is warned of if it's put on other points" {
 }
 
 test "a new table that keeps its points has no warning" {
-  var tune = open([speed(), friction()], [0, 40, 80, 120, 40, 30, 20, 0])
-  expect tune.transfer_from(open([speed()], [0, 40, 80, 120]).working).warnings == []
+  var tune = tune_of([speed(), friction()], [0, 40, 80, 120, 40, 30, 20, 0])
+  expect tune.transfer_from(tune_of([speed()], [0, 40, 80, 120]).working).warnings == []
   expect tune.working.values("friction") == [40.0, 30.0, 20.0, 0.0]
 }
 
 test "a new table is warned of if its points change, even if its values don't" {
-  var tune = open([speed(), friction()], [0, 40, 80, 120, 10, 20, 30, 40])
-  report = tune.transfer_from(open([speed()], [0, 40, 80, 200]).working)
+  var tune = tune_of([speed(), friction()], [0, 40, 80, 120, 10, 20, 30, 40])
+  report = tune.transfer_from(tune_of([speed()], [0, 40, 80, 200]).working)
   expect tune.working.values("friction") == [10.0, 20.0, 30.0, 40.0]
   expect report.warnings == [Warning { item: "friction", reason: :other_points }]
 }
@@ -53,28 +50,26 @@ test "a new map is warned of once, whichever of its axes move" {
   var source = steering.tune()
   source.set("speed", speed_point, [1])
   source.set("torque", torque_point, [1])
-  var tune = open(steering.redefined("assist", item => item.name = "boost"), steering.firmware())
+  var tune = tune_of(steering.redefined("assist", item => item.name = "boost"), steering.firmware())
   expect tune.transfer_from(source.working).warnings
     == [Warning { item: "boost", reason: :other_points }]
 }
 
-fn gain(max: F64) -> Definition {
-  Definition { name: "gain", address: 0x1000, shape: :constant, storage: :float32, min: 0.0, max }
-}
+fn gain(max: F64) -> Definition { define("gain", 0x1000, :constant, :float32, max) }
 
-fn max_torque() -> Definition { byte("max_torque", 0x1004, :constant, 12.0) }
+fn max_torque() -> Definition { define("max_torque", 0x1004, :constant, :uint8, 12.0) }
 
 fn float(value: F64) -> List<u8> { copy F32(value).bits().le_bytes()[..] }
 
 // Returns the report of a transfer into firmware that is just like its source.
 fn transferred_alike(items: [Definition], bytes: [u8]) -> Report {
-  var tune = open(items, bytes)
-  tune.transfer_from(open(items, bytes).working)
+  var tune = tune_of(items, bytes)
+  tune.transfer_from(tune_of(items, bytes).working)
 }
 
 test "erased flash is still copied, but with a warning for each item" {
-  var tune = open([gain(5.0), max_torque()], float(1.0) + [9])
-  report = tune.transfer_from(open([gain(5.0), max_torque()], [0xff; 5]).working)
+  var tune = tune_of([gain(5.0), max_torque()], float(1.0) + [9])
+  report = tune.transfer_from(tune_of([gain(5.0), max_torque()], [0xff; 5]).working)
   expect tune.working.bytes == [0xff; 5]
   expect report.entries.map(entry => entry.outcome) == [:copied, :copied]
   expect report.left_behind() == []
@@ -89,8 +84,8 @@ test "erased flash is still copied, but with a warning for each item" {
 }
 
 test "a value on its limit has no warning, even if it replaces erased flash" {
-  var tune = open([gain(5.0), max_torque()], float(1.0) + [each(9, 0xff)])
-  expect tune.transfer_from(open([gain(5.0), max_torque()], float(2.0) + [12]).working).warnings
+  var tune = tune_of([gain(5.0), max_torque()], float(1.0) + [each(9, 0xff)])
+  expect tune.transfer_from(tune_of([gain(5.0), max_torque()], float(2.0) + [12]).working).warnings
     == []
 }
 
@@ -128,12 +123,12 @@ test "an axis and the new firmware's own values are warned of too, all in order 
   items = [
     speed(),
     friction(),
-    byte("left", 0x1008, :constant, 12.0),
-    byte("new", 0x1009, :constant, 12.0),
+    define("left", 0x1008, :constant, :uint8, 12.0),
+    define("new", 0x1009, :constant, :uint8, 12.0),
   ]
 
-  source = open([speed(), byte("left", 0x1004, :constant, 50.0)], [0, 40, 80, 255, 30])
-  var tune = open(items, [0, 60, 120, 200, 40, 30, 20, 0, 13, 14])
+  source = tune_of([speed(), define("left", 0x1004, :constant, :uint8, 50.0)], [0, 40, 80, 255, 30])
+  var tune = tune_of(items, [0, 60, 120, 200, 40, 30, 20, 0, 13, 14])
   expect lines(tune.transfer_from(source.working)) == [
     "speed: 255 at [3] is outside 0 to 200",
     "friction was resampled onto other points",
