@@ -2,8 +2,8 @@
 
 import calibration { Definition, Shape, Storage, Tune }
 import random
+import ./helpers { tune_of }
 import ./plain { pick }
-import ./steering
 
 fn axis(points: u32) -> Definition {
   Definition {
@@ -22,11 +22,11 @@ fn item(take shape: Shape, storage: Storage, factor: F64, limits: (F64, F64)) ->
 }
 
 // The axis has these points, in tenths, and the other item is all zeros.
-fn open(points: [Int], other: Definition) -> Tune {
+fn tune_on(points: [Int], other: Definition) -> Tune {
   var bytes = List<u8>()
   for point in points { bytes.put_le16(u16(point)) }
   bytes.grow_to(12, 0)
-  steering.open([axis(u32(points.size)), other], bytes)
+  tune_of([axis(u32(points.size)), other], bytes)
 }
 
 fn follows(source: Tune, edit target: Tune) -> Bool {
@@ -48,11 +48,12 @@ test "a curve follows if it's resampled onto its new limit, and not if it's past
     limit = rng.between(0, 99) * rng.below(2)
     slope = rng.between(-99, 99) * 10.pow(rng.below(7))
     var source =
-      open([point - before, point + after], item(:curve("x"), :int32, 0.001, (-3e6, 3e6)))
+      tune_on([point - before, point + after], item(:curve("x"), :int32, 0.001, (-3e6, 3e6)))
     source.set_values("y", [limit - slope * before, limit + slope * after].map(thousandths))
 
     (storage, is_max, gap) = (pick(edit rng, Storage.all), rng.below(2) == 0, rng.below(2))
-    var target = open([point], item(:curve("x"), storage, 0.001, limits_near(limit, is_max, gap)))
+    var target =
+      tune_on([point], item(:curve("x"), storage, 0.001, limits_near(limit, is_max, gap)))
     expect follows(source, edit target) == (gap == 0)
     if gap == 0 {
       expect target.working.get("y", [0]).is_near(thousandths(limit), 1e-6)
@@ -75,10 +76,10 @@ test "a value follows if it was tuned to its new limit, and not if it's past it"
       pick(edit rng, [(:constant, [1, 3]), (:curve("x"), [1, 3]), (:curve("x"), [2])])
 
     (limit, is_max, gap) = (rng.between(-8_000, 8_000), rng.below(2) == 0, rng.below(2))
-    var source = open([1, 3], item(shape, before, factors[0], (-9.0, 9.0)))
+    var source = tune_on([1, 3], item(shape, before, factors[0], (-9.0, 9.0)))
     source.set_values("y", source.working.values("y").map(_ => thousandths(limit)))
 
-    var target = open(points, item(shape, after, factors[1], limits_near(limit, is_max, gap)))
+    var target = tune_on(points, item(shape, after, factors[1], limits_near(limit, is_max, gap)))
     expect follows(source, edit target) == (gap == 0)
     if gap == 0 {
       expect target.working.values("y").all(value => value.is_near(thousandths(limit), 2e-6))

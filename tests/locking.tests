@@ -1,12 +1,11 @@
 // The cases that came with the request for locks, and what a lock means for a table and its axes.
 
 import calibration { OutOfRange, Problem }
-import ./helpers { refusal }
-import ./planning { controller, factory, factory_with, shown, with_new_speeds }
-import ./steering
+import ./controllers { bench, bench_with_new_speeds }
+import ./helpers { open, patched, plan_lines, refusal, tune_of }
 
 test "a locked item can't be set or reverted until it's unlocked" {
-  var tune = controller(factory())
+  var tune = open(bench())
   tune.lock("gain")
   expect refusal(edit tune, t => t.set("gain", 3.0)) == "gain is locked"
   expect refusal(edit tune, t => t.set("gain", 2.55)) == "gain is locked"
@@ -18,16 +17,16 @@ test "a locked item can't be set or reverted until it's unlocked" {
 }
 
 test "a lock's refusal has the reason `locked`, whichever call it stops" {
-  var tune = controller(factory())
+  var tune = open(bench())
   tune.lock("damping")
   locked = Problem { item: "damping", reason: :locked }
   expect tune.set("damping", 11.0, [0]) fails problem and problem == locked
   expect tune.set("speed", 41.0, [1]) fails problem and problem == locked
-  expect tune.transfer_from(controller(factory()).working) fails problem and problem == locked
+  expect tune.transfer_from(open(bench()).working) fails problem and problem == locked
 }
 
 test "locks are listed in order of address, and don't add up" {
-  var tune = controller(factory())
+  var tune = open(bench())
   expect tune.locked() == []
   for name in ["assist", "gain", "gain"] { tune.lock(name) }
   expect tune.locked() == ["gain", "assist"]
@@ -36,11 +35,11 @@ test "locks are listed in order of address, and don't add up" {
   expect tune.lock("boost") fails Problem { item: "boost", reason: :unknown_item }
   expect tune.unlock("boost") fails Problem { item: "boost", reason: :unknown_item }
   expect tune.locked() == ["assist"]
-  expect tune.working.bytes == factory() and tune.reference.bytes == factory()
+  expect tune.working.bytes == bench().bytes and tune.reference.bytes == bench().bytes
 }
 
 test "other items are edited as before, even the tables of a locked axis" {
-  var tune = controller(factory())
+  var tune = open(bench())
   tune.lock("gain")
   tune.set_values("speed", [0.0, 100.0, 130.0, 160.0])
   expect tune.working.values("damping") == [10.0, 35.0, 40.0, 40.0]
@@ -51,17 +50,17 @@ test "other items are edited as before, even the tables of a locked axis" {
 }
 
 test "a locked item is planned for, and kept as the reference, like any other" {
-  var tune = controller(factory())
+  var tune = open(bench())
   tune.set("gain", 3.0)
   tune.lock("gain")
-  expect shown(tune.working, factory(), 2) == ["gain: 2c01 at 1000"]
+  expect plan_lines(tune.working, bench().bytes, 2) == ["gain: 2c01 at 1000"]
   tune.keep_as_reference()
   expect tune.reference.get("gain") == 3.0
   expect tune.changed() == [] and tune.locked() == ["gain"]
 }
 
 test "a transfer is refused by the lowest lock in its target, and carries no locks" {
-  var first = controller(factory()), second = controller(factory())
+  var first = open(bench()), second = open(bench())
   first.set("gain", 3.0)
   first.lock("gain")
   for name in ["assist", "torque"] { second.lock(name) }
@@ -73,7 +72,7 @@ test "a transfer is refused by the lowest lock in its target, and carries no loc
 }
 
 test "an axis can't be moved under a locked table" {
-  var tune = controller(factory())
+  var tune = open(bench())
   tune.set("assist", 7.0, [1, 0])
   name = each("damping", "assist")
   tune.lock(name)
@@ -83,13 +82,13 @@ test "an axis can't be moved under a locked table" {
 }
 
 test "an axis can't be reverted under a locked table" {
-  var tune = with_new_speeds()
+  var tune = bench_with_new_speeds()
   tune.lock("damping")
   expect refusal(edit tune, t => t.revert("speed")) == "damping is locked"
 }
 
 test "an axis is held until the last of its tables is unlocked, and the lowest is named" {
-  var tune = controller(factory())
+  var tune = open(bench())
   for name in ["assist", "damping"] { tune.lock(name) }
   expect refusal(edit tune, t => t.set("speed", 200.0, [3])) == "damping is locked"
   tune.unlock("damping")
@@ -100,7 +99,7 @@ test "an axis is held until the last of its tables is unlocked, and the lowest i
 }
 
 test "a held axis can be set or reverted if its bytes stay the same" {
-  var tune = controller(factory())
+  var tune = open(bench())
   tune.lock("damping")
   tune.set("speed", 40.4, [1])
   tune.set_values("speed", [0.0, 40.0, 80.0, 120.0])
@@ -109,7 +108,7 @@ test "a held axis can be set or reverted if its bytes stay the same" {
 }
 
 test "reverting everything passes over a locked item" {
-  var tune = controller(factory())
+  var tune = open(bench())
   tune.set("gain", 3.0)
   tune.set("damping", 12.0, [0])
   tune.set("assist", 7.0, [0, 0])
@@ -122,7 +121,7 @@ test "reverting everything passes over a locked item" {
 }
 
 test "reverting everything resamples the tables of a locked axis onto its points" {
-  var tune = with_new_speeds()
+  var tune = bench_with_new_speeds()
   tune.set_values("damping", [1.0, 2.0, 3.0, 4.0])
   tune.lock("speed")
   tune.revert_all()
@@ -131,13 +130,13 @@ test "reverting everything resamples the tables of a locked axis onto its points
 }
 
 test "reverting everything leaves a locked table on the axis that it was tuned for" {
-  var tune = with_new_speeds()
+  var tune = bench_with_new_speeds()
   tune.set("gain", 3.0)
   tune.set("torque", 20.0, [1])
   tune.set("assist", 7.0, [0, 0])
   tune.lock("damping")
   tune.revert_all()
-  expect tune.working.bytes == with_new_speeds().working.bytes
+  expect tune.working.bytes == bench_with_new_speeds().working.bytes
   expect tune.locked() == ["damping"] and tune.changed() == ["speed", "damping"]
 }
 
@@ -149,7 +148,7 @@ test "a locked map holds both of its axes, whatever its values are" {
     [0, 10, 10, 20, 20, 30, 30, 40],
   )
 
-  var tune = with_new_speeds()
+  var tune = bench_with_new_speeds()
   tune.set("gain", 3.0)
   tune.set("torque", 20.0, [1])
   tune.set_values("assist", values.map(value => F64(value)))
@@ -163,7 +162,7 @@ test "a locked map holds both of its axes, whatever its values are" {
 }
 
 test "nothing is reverted if a table can't be resampled onto a locked axis" {
-  var tune = controller(factory_with(0x1011, [200]))
+  var tune = open(patched(bench(), 0x1011, [200]))
   tune.set("damping", 40.0, [3])
   tune.set("speed", 60.0, [1])
   tune.set("gain", 3.0)
@@ -181,9 +180,9 @@ test "nothing is reverted if a table can't be resampled onto a locked axis" {
 }
 
 test "a locked map holds its axes even if the effects of reverting both would round away" {
-  var items = controller(factory()).working.layout.definitions()
+  var items = bench().description.items
   items[3].address = 0x101a
-  var tune = steering.open(items, factory() + [10, 20, 30, 40])
+  var tune = tune_of(items, bench().bytes + [10, 20, 30, 40])
   tune.set("speed", 50.0, [1])
   tune.set("torque", 20.0, [1])
   tune.set_values("assist", [12.0, 12.0, 10.0, 11.0, 5.0, 5.0, 5.0, 5.0])
@@ -200,7 +199,7 @@ test "a locked map holds its axes even if the effects of reverting both would ro
 }
 
 test "a locked table holds its axes until it's unlocked" {
-  var tune = controller(factory())
+  var tune = open(bench())
   tune.set("damping", 60.0, [3])
   tune.lock("damping")
   expect refusal(edit tune, t => t.set("speed", 200.0, [3])) == "damping is locked"
@@ -215,7 +214,7 @@ test "a locked table holds its axes until it's unlocked" {
 }
 
 test "no revert moves a locked table's last point, though its values would stay" {
-  var tune = controller(factory())
+  var tune = open(bench())
   tune.set("speed", 90.0, [3])
   tune.set_values("damping", [10.0, 20.0, 30.0, 80.0])
   tune.set("gain", 3.0)
@@ -230,7 +229,7 @@ test "no revert moves a locked table's last point, though its values would stay"
 
 test "a flat table holds its axes too, and their other tables are reverted onto them" {
   speeds = [0.0, 100.0, 130.0, 160.0]
-  var tune = controller(factory())
+  var tune = open(bench())
   tune.lock("assist")
   expect refusal(edit tune, t => t.set_values("speed", speeds)) == "assist is locked"
   tune.unlock("assist")
@@ -244,13 +243,13 @@ test "a flat table holds its axes too, and their other tables are reverted onto 
 
 test "reverting everything does the same wherever the locked tables lie" {
   is_damping_last = each(false, true)
-  var items = controller(factory()).working.layout.definitions(), bytes = factory()
+  var items = bench().description.items, bytes = bench().bytes
   if is_damping_last {
     items[3].address = 0x101a
     bytes.extend([10, 20, 30, 40])
   }
 
-  var tune = steering.open(items, bytes)
+  var tune = tune_of(items, bytes)
   tune.set("speed", 44.0, [1])
   tune.set("torque", 11.0, [1])
   tune.set_values("assist", [10.0, 13.0, 14.0, 17.0, 18.0, 21.0, 22.0, 25.0])

@@ -1,44 +1,8 @@
 // The cases that came with the request for plans, and the edges of each refusal.
 
-import calibration { Batch, Definition, Image, MapAxes, OutOfRange, Refusal, Tune }
-import codec
-import ./helpers { define, tune_of }
-
-pub fn factory() -> List<u8> {
-  concat([
-    [0xff, 0],  // gain
-    [0, 0],
-    [0, 0, 40, 0, 80, 0, 120, 0],  // speed
-    [0, 10],                       // torque
-    [10, 20, 30, 40],              // damping
-    [5, 5, 5, 5, 5, 5, 5, 5],      // assist
-  ])
-}
-
-pub fn factory_with(address: Int, bytes: [u8]) -> List<u8> {
-  var patched = factory()
-  patched[address - 0x1000..][..bytes.size].copy_from(bytes)
-  patched
-}
-
-pub fn controller(bytes: [u8]) -> Tune {
-  axes = MapAxes { rows: "speed", columns: "torque", order: :columns_first }
-  items = [
-    Definition { ..define("gain", 0x1000, :constant, :uint16, 5.0), factor: 0.01 },
-    define("speed", 0x1004, :axis(4), :uint16, 200.0),
-    define("torque", 0x100c, :axis(2), :uint8, 100.0),
-    define("damping", 0x100e, :curve("speed"), :uint8, 100.0),
-    define("assist", 0x1012, :map(axes), :uint8, 100.0),
-  ]
-
-  tune_of(items, bytes)
-}
-
-pub fn with_new_speeds() -> Tune {
-  var tune = controller(factory())
-  tune.set_values("speed", [0.0, 100.0, 130.0, 160.0])
-  tune
-}
+import calibration { Definition, OutOfRange, Refusal, Tune }
+import ./controllers { bench, bench_with_new_speeds }
+import ./helpers { define, open, patched, plan_lines, tune_of }
 
 fn edit_assist(edit tune: Tune) {
   tune.set("assist", 8.0, [3, 0])
@@ -46,69 +10,60 @@ fn edit_assist(edit tune: Tune) {
   tune.set("assist", 9.0, [2, 1])
 }
 
-// Returns a line for each batch.
-pub fn shown(image: Image, car: [u8], max_write: Int) -> List<Text> {
-  image.plan_for(car, max_write).map(line)
-}
-
-fn line(batch: Batch) -> Text {
-  writes = batch.writes.map(write => "{codec.hex(write.bytes)} at {u32(write.address).hex(1)}")
-  "{batch.items.join(" ")}: {writes.join(", ")}"
-}
-
 test "with no edit the plan is empty, even if no value would fit in a write" {
-  expect controller(factory()).working.plan_for(factory(), each(1, 2)) == []
+  expect open(bench()).working.plan_for(bench().bytes, each(1, 2)) == []
 }
 
 test "a value is written whole or not at all" {
-  var tune = controller(factory())
+  var tune = open(bench())
   tune.set("gain", 2.54)
-  expect shown(tune.working, factory(), 2) == ["gain: fe00 at 1000"]
-  expect tune.working.plan_for(factory(), 1) fails :value_too_wide("gain")
+  expect plan_lines(tune.working, bench().bytes, 2) == ["gain: fe00 at 1000"]
+  expect tune.working.plan_for(bench().bytes, 1) fails :value_too_wide("gain")
 }
 
 test "a map's writes follow its order in memory" {
-  var tune = controller(factory())
+  var tune = open(bench())
   edit_assist(edit tune)
-  expect shown(tune.working, factory(), 4) == ["assist: 08070509 at 1015"]
-  expect shown(tune.working, factory(), 3) == ["assist: 0807 at 1015, 09 at 1018"]
+  expect plan_lines(tune.working, bench().bytes, 4) == ["assist: 08070509 at 1015"]
+  expect plan_lines(tune.working, bench().bytes, 3) == ["assist: 0807 at 1015, 09 at 1018"]
 }
 
 test "an axis that moves up is written from the top" {
-  image = with_new_speeds().working
-  expect shown(image, factory(), 2)
+  image = bench_with_new_speeds().working
+  expect plan_lines(image, bench().bytes, 2)
     == ["speed damping: a000 at 100a, 8200 at 1008, 6400 at 1006, 2328 at 100f"]
-  expect shown(image, factory(), 5)
+  expect plan_lines(image, bench().bytes, 5)
     == ["speed damping: a000 at 100a, 64008200 at 1006, 2328 at 100f"]
 }
 
 test "the reference's plan takes the car back, and the working image keeps its edit" {
-  tune = with_new_speeds()
-  expect shown(tune.reference, tune.working.bytes, 5)
+  tune = bench_with_new_speeds()
+  expect plan_lines(tune.reference, tune.working.bytes, 5)
     == ["speed damping: 28005000 at 1006, 7800 at 100a, 141e at 100f"]
   expect tune.working.values("speed") == [0.0, 100.0, 130.0, 160.0]
 }
 
 test "after the link drops, a new plan has the writes that are left" {
-  expect shown(with_new_speeds().working, factory_with(0x100a, [0xa0, 0]), 2)
+  expect plan_lines(bench_with_new_speeds().working, patched(bench(), 0x100a, [0xa0, 0]).bytes, 2)
     == ["speed damping: 8200 at 1008, 6400 at 1006, 2328 at 100f"]
 }
 
 test "the axes of an unchanged map share a batch" {
-  var tune = with_new_speeds()
+  var tune = bench_with_new_speeds()
   tune.set_values("torque", [0.0, 20.0])
   tune.set("gain", 3.0)
-  expect shown(tune.working, factory(), 8) == [
+  expect plan_lines(tune.working, bench().bytes, 8) == [
     "gain: 2c01 at 1000",
     "speed torque damping: 64008200a000 at 1006, 14 at 100d, 2328 at 100f",
   ]
 }
 
 test "tables on an unchanged axis get a batch each" {
-  var tune = controller(factory())
+  var tune = open(bench())
   tune.set("damping", 11.0, [0])
   edit_assist(edit tune)
-  expect shown(tune.working, factory(), 8) == ["damping: 0b at 100e", "assist: 08070509 at 1015"]
+  expect plan_lines(tune.working, bench().bytes, 8)
+    == ["damping: 0b at 100e", "assist: 08070509 at 1015"]
 }
 
 test "an axis is ordered by its physical points" {
@@ -116,23 +71,23 @@ test "an axis is ordered by its physical points" {
   var tune =
     tune_of([Definition { ..define("x", 0, :axis(3), :int8, 100.0), factor: -1.0 }], car, 0)
   tune.set_values("x", [15.0, 25.0, 35.0])
-  expect shown(tune.working, car, 1) == ["x: dd at 2, e7 at 1, f1 at 0"]
+  expect plan_lines(tune.working, car, 1) == ["x: dd at 2, e7 at 1, f1 at 0"]
 }
 
 test "a write's size has to be at least 1" {
-  expect controller(factory()).working
-    .plan_for(factory(), each(0, -1, Int.min_value())) fails :write_size_below_one
+  expect open(bench()).working
+    .plan_for(bench().bytes, each(0, -1, Int.min_value())) fails :write_size_below_one
 }
 
 test "the car has to hold as many bytes as the image" {
-  car = (factory() + [0])[..each(0, 25, 27)]
-  expect controller(factory()).working.plan_for(car, 8) fails :wrong_car_size(26)
+  car = (bench().bytes + [0])[..each(0, 25, 27)]
+  expect open(bench()).working.plan_for(car, 8) fails :wrong_car_size(26)
 }
 
 test "other firmware is refused at the lowest address that differs" {
-  image = controller(factory()).working
-  expect image.plan_for(factory_with(0x1003, [1]), 8) fails :other_firmware(0x1003)
-  expect image.plan_for(factory_with(0x1001, [1, 1, 1]), 8) fails :other_firmware(0x1002)
+  image = open(bench()).working
+  expect image.plan_for(patched(bench(), 0x1003, [1]).bytes, 8) fails :other_firmware(0x1003)
+  expect image.plan_for(patched(bench(), 0x1001, [1, 1, 1]).bytes, 8) fails :other_firmware(0x1002)
 }
 
 test "bytes are compared before the first item, after the last, and past the last address" {
@@ -144,12 +99,15 @@ test "bytes are compared before the first item, after the last, and past the las
 
 test "an item at the last address can be written" {
   image = tune_of([define("x", 0xffff_fffe, :axis(2), :uint8, 9.0)], [1, 2], 0xffff_fffe).working
-  expect shown(image, [0, 1], 1) == ["x: 02 at ffffffff, 01 at fffffffe"]
+  expect plan_lines(image, [0, 1], 1) == ["x: 02 at ffffffff, 01 at fffffffe"]
 }
 
 test "an axis in the car has to be finite and strictly increasing" {
-  expect controller(factory()).working
-    .plan_for(factory_with(0x1006, [each(100, 80)]), 8) fails :car_axis_not_increasing("speed", 2)
+  expect open(bench()).working
+    .plan_for(patched(bench(), 0x1006, [each(100, 80)]).bytes, 8) fails :car_axis_not_increasing(
+      "speed",
+      2,
+    )
 
   image = tune_of([define("x", 0, :axis(1), :float32, 9.0)], [0; 4], 0).working
   bits: u32 = each(0xffff_ffff, 0x7f80_0000)
@@ -157,31 +115,31 @@ test "an axis in the car has to be finite and strictly increasing" {
 }
 
 test "a value outside its limits is refused, unless the car already holds it" {
-  bytes = factory_with(0x1011, [200])
-  var tune = controller(bytes)
-  expect tune.working.plan_for(factory(), 8) fails :outside_limits("damping", OutOfRange {
+  firmware = patched(bench(), 0x1011, [200])
+  var tune = open(firmware)
+  expect tune.working.plan_for(bench().bytes, 8) fails :outside_limits("damping", OutOfRange {
     at: [3],
     ..,
   })
 
-  expect tune.working.plan_for(bytes, 8) == []
-  expect shown(controller(factory()).working, bytes, 8) == ["damping: 28 at 1011"]
+  expect tune.working.plan_for(firmware.bytes, 8) == []
+  expect plan_lines(open(bench()).working, firmware.bytes, 8) == ["damping: 28 at 1011"]
 }
 
 test "a write may carry an unchanged value that is outside its limits" {
-  image = controller(factory_with(0x100e, [1, 200, 2])).working
-  expect shown(image, factory_with(0x100f, [200]), 8) == ["damping: 01c802 at 100e"]
+  image = open(patched(bench(), 0x100e, [1, 200, 2])).working
+  expect plan_lines(image, patched(bench(), 0x100f, [200]).bytes, 8) == ["damping: 01c802 at 100e"]
 }
 
 test "a refusal names a map's cell by its row and column" {
-  expect controller(factory_with(0x1018, [101])).working
-    .plan_for(factory(), 8) fails :outside_limits("assist", OutOfRange { at: [2, 1], .. })
+  expect open(patched(bench(), 0x1018, [101])).working
+    .plan_for(bench().bytes, 8) fails :outside_limits("assist", OutOfRange { at: [2, 1], .. })
 }
 
 test "a float that an edit put on its limit can be sent" {
   var tune = tune_of([define("x", 0, :constant, :float32, 0.1)], [0; 4], 0)
   tune.set("x", 0.1)
-  expect shown(tune.working, [0; 4], 4) == ["x: cdcccc3d at 0"]
+  expect plan_lines(tune.working, [0; 4], 4) == ["x: cdcccc3d at 0"]
 }
 
 test "a person can read each refusal" {

@@ -1,8 +1,9 @@
 import calibration { Definition, Problem }
-import ./steering
+import ./controllers { steering }
+import ./helpers { open, patched, tune_of }
 
 test "changed lists the items that differ from the reference" {
-  var tune = steering.tune()
+  var tune = open(steering())
   tune.set("max_torque", 8.0)
   expect tune.changed() == []
   tune.set("torque", 2.0, at: [1])
@@ -10,7 +11,7 @@ test "changed lists the items that differ from the reference" {
 }
 
 test "reverting one item leaves the others as they are" {
-  var tune = steering.tune()
+  var tune = open(steering())
   tune.set("max_torque", 1.0)
   tune.set("damping", 9.0, at: [0])
   tune.revert("damping")
@@ -19,14 +20,14 @@ test "reverting one item leaves the others as they are" {
 }
 
 test "a constant is reverted to its exact bytes" {
-  var tune = steering.tune()
+  var tune = open(steering())
   tune.set("max_torque", 1.0)
   tune.revert("max_torque")
-  expect tune.working.bytes == steering.firmware()
+  expect tune.working.bytes == steering().bytes
 }
 
 test "a table whose axis has moved is reverted onto the new points" {
-  var tune = steering.tune()
+  var tune = open(steering())
   tune.set("speed", 80.0, at: [1])
   tune.set_values("damping", [0.0, 0.0, 0.0])
   tune.revert("damping")
@@ -34,25 +35,25 @@ test "a table whose axis has moved is reverted onto the new points" {
 }
 
 test "reverting an axis resamples its tables, and reverting those then gives the exact bytes" {
-  var tune = steering.tune()
+  var tune = open(steering())
   tune.set("speed", 80.0, at: [2])
   tune.revert("speed")
   expect tune.working.values("damping") == [1.0, 3.0, 5.0]
   expect tune.changed() == ["damping", "assist"]
   tune.revert("damping")
   tune.revert("assist")
-  expect tune.working.bytes == steering.firmware()
+  expect tune.working.bytes == steering().bytes
 }
 
 test "a revert brings back a value that was outside its limits" {
-  var tune = steering.open(steering.definitions(), steering.patched(8, 255))
+  var tune = open(patched(steering(), 0x1008, [255]))
   tune.set("damping", 1.0, at: [0])
   tune.revert("damping")
-  expect tune.working.bytes == steering.patched(8, 255)
+  expect tune.working.bytes == patched(steering(), 0x1008, [255]).bytes
 }
 
 test "the whole image can be kept as the reference, and gone back to" {
-  var tune = steering.tune()
+  var tune = open(steering())
   tune.set("speed", 80.0, at: [1])
   kept = copy tune.working.bytes
   tune.keep_as_reference()
@@ -75,7 +76,7 @@ test "setting a float to the 0 that it already has isn't a change" {
     max: 200.0,
   }
 
-  var tune = steering.open([gain], [0, 0, 0, 0])
+  var tune = tune_of([gain], [0, 0, 0, 0])
   tune.set("gain", tune.working.get("gain"))
   expect tune.changed() == []
 }

@@ -1,9 +1,8 @@
 // The cases that came with the request for a transfer's warnings, and the edges of each.
 
 import calibration { Definition, Entry, OutOfRange, Report, Warning }
-import ./helpers { define, tune_of }
-import ./planning { controller, factory, factory_with }
-import ./steering
+import ./controllers { bench, steering }
+import ./helpers { define, open, patched, redefined, tune_of }
 
 fn speed() -> Definition { define("speed", 0x1000, :axis(4), :uint8, 200.0) }
 
@@ -47,10 +46,10 @@ test "a new table is warned of if its points change, even if its values don't" {
 
 test "a new map is warned of once, whichever of its axes move" {
   (speed_point, torque_point) = each((41.0, 4.0), (40.0, 5.0), (41.0, 5.0))
-  var source = steering.tune()
+  var source = open(steering())
   source.set("speed", speed_point, [1])
   source.set("torque", torque_point, [1])
-  var tune = tune_of(steering.redefined("assist", item => item.name = "boost"), steering.firmware())
+  var tune = open(redefined(steering(), "assist", item => item.name = "boost"))
   expect tune.transfer_from(source.working).warnings
     == [Warning { item: "boost", reason: :other_points }]
 }
@@ -90,8 +89,8 @@ test "a value on its limit has no warning, even if it replaces erased flash" {
 }
 
 test "a map's warning gives its first bad cell row by row, and not the first in memory" {
-  var tune = controller(factory())
-  report = tune.transfer_from(controller(factory_with(0x1013, [200, 5, 5, 101])).working)
+  var tune = open(bench())
+  report = tune.transfer_from(open(patched(bench(), 0x1013, [200, 5, 5, 101])).working)
   expect report.entries.size == 5 and report.entries.all(entry => entry.outcome is :copied)
 
   outside = OutOfRange { at: [0, 1], value: 101.0, min: 0.0, max: 100.0 }
