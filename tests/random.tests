@@ -1,4 +1,11 @@
-// Makes random edits and transfers on random firmware, and judges the bytes by the plain reading.
+// Makes random edits and transfers on simple firmware, and judges the bytes by the plain reading.
+//
+// The model in model.tests and model_transfer.tests follows the package's rules for ties and
+// limits, and lets a call be refused if those rules blame a table. So a mistake in a rule could be
+// in both. These tests use none of those rules, and ask for what a team would notice: each table
+// still gives what the controller looked up before, to half a step, and on firmware with only good
+// values, no table ever stops an edit or a transfer. They also try values that are well outside the
+// limits.
 
 import calibration { Definition, Tune }
 import random { Rng }
