@@ -2,7 +2,7 @@
 
 import calibration { OutOfRange, Problem }
 import ./controllers { bench, bench_with_new_speeds }
-import ./helpers { open, patched, plan_lines, refusal, tune_of }
+import ./helpers { open, patched, plan_lines, redefined, refusal }
 
 test "a locked item can't be set or reverted until it's unlocked" {
   var tune = open(bench())
@@ -71,20 +71,30 @@ test "a transfer is refused by the lowest lock in its target, and carries no loc
   expect second.working.get("gain") == 3.0 and second.locked() == []
 }
 
-test "an axis can't be moved under a locked table" {
-  var tune = open(bench())
-  tune.set("assist", 7.0, [1, 0])
-  name = each("damping", "assist")
-  tune.lock(name)
-  expect refusal(edit tune, t => t.set("speed", 60.0, [1])) == "{name} is locked"
-  expect refusal(edit tune, t => t.set_values("speed", [0.0, 100.0, 130.0, 160.0]))
-    == "{name} is locked"
-}
+test "a locked table holds its axes until it's unlocked, whatever its values are" {
+  // Moving the last speed outward would change none of these, and no move changes the flat map.
+  (name, values): (Str, List<F64>) = each(
+    ("damping", [10.0, 20.0, 30.0, 40.0]),
+    ("damping", [10.0, 20.0, 30.0, 60.0]),
+    ("assist", [5.0, 5.0, 7.0, 5.0, 5.0, 5.0, 5.0, 5.0]),
+    ("assist", [5.0, 5.0, 5.0, 5.0, 5.0, 5.0, 5.0, 5.0]),
+  )
 
-test "an axis can't be reverted under a locked table" {
-  var tune = bench_with_new_speeds()
-  tune.lock("damping")
-  expect refusal(edit tune, t => t.revert("speed")) == "damping is locked"
+  var tune = open(bench())
+  tune.set_values(name, values)
+  tune.lock(name)
+  message = "{name} is locked"
+  for (speed, point) in [(41.0, 1), (60.0, 1), (200.0, 3)] {
+    expect refusal(edit tune, t => t.set("speed", speed, [point])) == message
+  }
+
+  expect refusal(edit tune, t => t.set_values("speed", [0.0, 100.0, 130.0, 160.0])) == message
+  expect tune.locked() == [name]
+
+  tune.unlock(name)
+  tune.set("speed", 200.0, [3])
+  expect tune.working.values(name) == values
+  tune.set_values("speed", [0.0, 100.0, 130.0, 160.0])
 }
 
 test "an axis is held until the last of its tables is unlocked, and the lowest is named" {
@@ -101,10 +111,17 @@ test "an axis is held until the last of its tables is unlocked, and the lowest i
 test "a held axis can be set or reverted if its bytes stay the same" {
   var tune = open(bench())
   tune.lock("damping")
-  tune.set("speed", 40.4, [1])
+  tune.set("speed", each(40.0, 40.4), [1])
   tune.set_values("speed", [0.0, 40.0, 80.0, 120.0])
   tune.revert("speed")
   expect tune.changed() == []
+}
+
+test "a locked table doesn't hold an axis that it doesn't use" {
+  var tune = open(bench())
+  tune.lock("damping")
+  tune.set("torque", 20.0, [1])
+  expect tune.changed() == ["torque"]
 }
 
 test "reverting everything passes over a locked item" {
@@ -129,18 +146,28 @@ test "reverting everything resamples the tables of a locked axis onto its points
   expect tune.working.values("damping") == [10.0, 35.0, 40.0, 40.0]
 }
 
-test "reverting everything leaves a locked table on the axis that it was tuned for" {
-  var tune = bench_with_new_speeds()
+test "no revert moves a locked table's axis, even if its values would stay" {
+  (speeds, values) = each(
+    ([0.0, 100.0, 130.0, 160.0], [10.0, 35.0, 40.0, 40.0]),
+    ([0.0, 40.0, 80.0, 90.0], [10.0, 20.0, 30.0, 80.0]),
+  )
+
+  var tune = open(bench())
+  tune.set_values("speed", speeds)
+  tune.set_values("damping", values)
+  signed_off = copy tune.working.bytes
   tune.set("gain", 3.0)
   tune.set("torque", 20.0, [1])
   tune.set("assist", 7.0, [0, 0])
   tune.lock("damping")
+  expect refusal(edit tune, t => t.revert("speed")) == "damping is locked"
   tune.revert_all()
-  expect tune.working.bytes == bench_with_new_speeds().working.bytes
+  expect tune.working.bytes == signed_off
+  expect tune.working.values("speed") == speeds and tune.working.values("damping") == values
   expect tune.locked() == ["damping"] and tune.changed() == ["speed", "damping"]
 }
 
-test "a locked map holds both of its axes, whatever its values are" {
+test "reverting everything keeps both axes of a locked map, and puts their other tables on them" {
   values = each(
     [5, 5, 5, 5, 5, 5, 5, 5],
     [0, 0, 10, 10, 20, 20, 30, 30],
@@ -151,6 +178,7 @@ test "a locked map holds both of its axes, whatever its values are" {
   var tune = bench_with_new_speeds()
   tune.set("gain", 3.0)
   tune.set("torque", 20.0, [1])
+  tune.set("damping", 50.0, [0])
   tune.set_values("assist", values.map(value => F64(value)))
   for name in ["gain", "assist"] { tune.lock(name) }
   tune.revert_all()
@@ -179,88 +207,36 @@ test "nothing is reverted if a table can't be resampled onto a locked axis" {
   expect tune.changed() == ["speed", "damping"]
 }
 
-test "a locked map holds its axes even if the effects of reverting both would round away" {
-  var items = bench().description.items
-  items[3].address = 0x101a
-  var tune = tune_of(items, bench().bytes + [10, 20, 30, 40])
-  tune.set("speed", 50.0, [1])
-  tune.set("torque", 20.0, [1])
-  tune.set_values("assist", [12.0, 12.0, 10.0, 11.0, 5.0, 5.0, 5.0, 5.0])
-  tune.lock("assist")
-
-  var without_curve = copy tune
-  without_curve.revert_all()
-  expect without_curve.changed() == ["speed", "torque", "assist", "damping"]
-
-  tune.set("damping", 90.0, [1])
-  tune.lock("damping")
-  tune.revert_all()
-  expect tune.changed() == ["speed", "torque", "assist", "damping"]
-}
-
-test "a locked table holds its axes until it's unlocked" {
-  var tune = open(bench())
-  tune.set("damping", 60.0, [3])
-  tune.lock("damping")
-  expect refusal(edit tune, t => t.set("speed", 200.0, [3])) == "damping is locked"
-  expect refusal(edit tune, t => t.set("speed", 41.0, [1])) == "damping is locked"
-  tune.set("speed", 40.0, [1])
-  tune.set("torque", 20.0, [1])
-  expect tune.locked() == ["damping"]
-
-  tune.unlock("damping")
-  tune.set("speed", 200.0, [3])
-  expect tune.working.values("damping") == [10.0, 20.0, 30.0, 60.0]
-}
-
-test "no revert moves a locked table's last point, though its values would stay" {
-  var tune = open(bench())
-  tune.set("speed", 90.0, [3])
-  tune.set_values("damping", [10.0, 20.0, 30.0, 80.0])
-  tune.set("gain", 3.0)
-  tune.lock("damping")
-  expect refusal(edit tune, t => t.revert("speed")) == "damping is locked"
-  tune.revert_all()
-  expect tune.working.get("gain") == 2.55
-  expect tune.working.values("speed") == [0.0, 40.0, 80.0, 90.0]
-  expect tune.working.values("damping") == [10.0, 20.0, 30.0, 80.0]
-  expect tune.changed() == ["speed", "damping"]
-}
-
-test "a flat table holds its axes too, and their other tables are reverted onto them" {
-  speeds = [0.0, 100.0, 130.0, 160.0]
-  var tune = open(bench())
-  tune.lock("assist")
-  expect refusal(edit tune, t => t.set_values("speed", speeds)) == "assist is locked"
-  tune.unlock("assist")
-  tune.set_values("speed", speeds)
-  tune.set("damping", 50.0, [0])
-  tune.lock("assist")
-  tune.revert_all()
-  expect tune.working.values("speed") == speeds
-  expect tune.working.values("damping") == [10.0, 35.0, 40.0, 40.0]
-}
-
 test "reverting everything does the same wherever the locked tables lie" {
   is_damping_last = each(false, true)
-  var items = bench().description.items, bytes = bench().bytes
+  var firmware = bench()
   if is_damping_last {
-    items[3].address = 0x101a
-    bytes.extend([10, 20, 30, 40])
+    firmware = redefined(firmware, "damping", item => item.address = 0x101a)
+    firmware.bytes.extend([10, 20, 30, 40])
   }
 
-  var tune = tune_of(items, bytes)
-  tune.set("speed", 44.0, [1])
-  tune.set("torque", 11.0, [1])
-  tune.set_values("assist", [10.0, 13.0, 14.0, 17.0, 18.0, 21.0, 22.0, 25.0])
-  tune.set("damping", 90.0, [1])
-  for name in ["assist", "damping"] { tune.lock(name) }
+  (speed, torque, assist) = each(
+    (44.0, 11.0, [10.0, 13.0, 14.0, 17.0, 18.0, 21.0, 22.0, 25.0]),
+    (50.0, 20.0, [12.0, 12.0, 10.0, 11.0, 5.0, 5.0, 5.0, 5.0]),
+  )
 
+  var tune = open(firmware)
+  tune.set("speed", speed, [1])
+  tune.set("torque", torque, [1])
+  tune.set_values("assist", assist)
+  tune.lock("assist")
+
+  var with_only_the_map_locked = copy tune
+  with_only_the_map_locked.revert_all()
+  expect with_only_the_map_locked.working.bytes == tune.working.bytes
+
+  tune.set("damping", 90.0, [1])
+  tune.lock("damping")
   before = copy tune.working.bytes
   tune.revert_all()
-  expect tune.working.values("speed") == [0.0, 44.0, 80.0, 120.0]
-  expect tune.working.values("torque") == [0.0, 11.0]
-  expect tune.working.bytes == before
+  expect tune.working.values("speed") == [0.0, speed, 80.0, 120.0]
+  expect tune.working.values("torque") == [0.0, torque]
+  expect tune.working.bytes == before and tune.changed().size == 4
   expect refusal(edit tune, t => t.revert("torque")) == "assist is locked"
   lowest = if is_damping_last { "assist" } else { "damping" }
   expect refusal(edit tune, t => t.revert("speed")) == "{lowest} is locked"
