@@ -2,7 +2,7 @@
 
 import calibration { OutOfRange, Problem }
 import ./controllers { bench, bench_with_new_speeds }
-import ./helpers { open, patched, plan_lines, redefined, refusal }
+import ./helpers { define, open, patched, plan_lines, redefined, refusal, tune_of }
 
 test "a locked item can't be set or reverted until it's unlocked" {
   var tune = open(bench())
@@ -115,6 +115,18 @@ test "a held axis can be set or reverted if its bytes stay the same" {
   tune.set_values("speed", [0.0, 40.0, 80.0, 120.0])
   tune.revert("speed")
   expect tune.changed() == []
+}
+
+test "a held axis can't have its -0 turned into 0, since that changes its bytes" {
+  items = [define("x", 0, :axis(2), :float32, 100.0), define("c", 8, :curve("x"), :uint8, 100.0)]
+  var tune = tune_of(items, [0, 0, 0, 0x80, 0, 0, 0x80, 0x3f, 1, 2], 0)
+  tune.lock("c")
+  expect refusal(edit tune, t => t.set("x", 0.0, [0])) == "c is locked"
+
+  tune.unlock("c")
+  tune.set("x", 0.0, [0])
+  expect tune.working.bytes == [0, 0, 0, 0, 0, 0, 0x80, 0x3f, 1, 2]
+  expect tune.changed() == ["x"]
 }
 
 test "a locked table doesn't hold an axis that it doesn't use" {
