@@ -1,0 +1,104 @@
+// Edits one item of an image. If that's an axis, its tables follow it.
+
+part of image
+
+// Changes one value. Nothing depends on a constant or a table, so that's done in place.
+// Here and below, `locks` says by id which items are locked.
+internal fn Image.set(edit self, id: Id, at: [Int], value: F64, locks: [Bool]) fails Problem {
+  require locks.size == @layout.items.size
+  claim if fails { identical(self, old self) } else { @is_edit_of(old self, id) }
+  claim if not locks[id] { @keeps_locked(old self, locks) }
+  claim if succeeds { @has_set(old self, id, at, value) }
+  claim if fails { (old self).cannot_set(id, at, value, locks) }
+
+  item = @layout.items[id]
+  (row, column) = item.cell_at(at)
+  word = item.word_for(row, column, value)
+  if item.is_axis() {
+    var points = copy @bytes_of(item)
+    item.store(edit points, row, column, word)
+    @move_axis(id, points, locks)
+  } else {
+    item.store(edit @bytes[item.start..item.end], row, column, word)
+  }
+}
+
+// Replaces all of an item's bytes.
+internal fn Image.replace(edit self, id: Id, bytes: [u8], locks: [Bool]) fails Problem {
+  require locks.size == @layout.items.size
+  claim if fails {
+    identical(self, old self)
+  } else {
+    @is_edit_of(old self, id) and @bytes_of(@item(id)) == bytes
+  }
+
+  claim succeeds == (old self).can_take(id, bytes, locks)
+  claim if not locks[id] { @keeps_locked(old self, locks) }
+
+  if @item(id).is_axis() { @move_axis(id, bytes, locks) } else { @put(id, bytes) }
+}
+
+// Every table is worked out before anything is written, so a refusal changes nothing.
+fn Image.move_axis(edit self, axis: Id, bytes: [u8], locks: [Bool]) fails Problem {
+  require @item(axis).is_axis(), locks.size == @layout.items.size
+  claim if fails {
+    identical(self, old self)
+  } else {
+    @is_edit_of(old self, axis) and @bytes_of(@item(axis)) == bytes
+  }
+
+  claim succeeds == (old self).can_take(axis, bytes, locks)
+  claim if not locks[axis] { @keeps_locked(old self, locks) }
+
+  @item(axis).check_increasing(bytes)
+  if bytes != @bytes_of(@item(axis)) and @locked_table_of(axis, locks) is some(table) {
+    fail @item(table).problem(:locked)
+  }
+
+  var patches = List<Patch>()
+  for id, item in @layout.items {
+    invariant every patch in patches {
+      patch.id < id
+        and @accepts(patch.id, patch.bytes)
+        and (patch.id == axis or @item(patch.id).uses_axis(axis))
+        and (patch.id == axis or not locks[patch.id] or patch.bytes == @bytes_of(@item(patch.id)))
+    }
+
+    invariant id <= axis or any patch in patches { patch.id == axis and patch.bytes == bytes }
+    invariant every done in 0..id {
+      done == axis or not @item(done).uses_axis(axis) or any patch in patches {
+        patch.id == done and @follows(@item(done), patch.bytes, axis, bytes)
+      }
+    }
+
+    if id == axis {
+      patches.push(Patch { id, bytes })
+    } else if item.uses_axis(axis) {
+      proof same_bytes_keep_grid(self, id, axis, bytes)
+      patches.push(Patch { id, bytes: @resampled(item, @grid_with(item, axis, bytes)) })
+    }
+  }
+
+  @apply(patches)
+}
+
+// Returns the locked table with the lowest address, of those that use an axis.
+fn Image.locked_table_of(self, axis: Id, locks: [Bool]) -> Id? {
+  require locks.size == @layout.items.size
+  claim if result is some(id) {
+    id < locks.size and locks[id] and @item(id).uses_axis(axis)
+  } else {
+    every id, item in @layout.items { not (locks[id] and item.uses_axis(axis)) }
+  }
+
+  for id, item in @layout.items {
+    if locks[id] and item.uses_axis(axis) { return id }
+  }
+
+  none
+}
+
+// Returns the points that an item's axes would have if one axis had these bytes.
+fn Image.grid_with(self, item: Item, axis: Id, bytes: [u8]) -> Grid {
+  item.grid(id => @item(id).values(if id == axis { bytes } else { @bytes_of(@item(id)) }))
+}

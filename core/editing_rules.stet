@@ -1,0 +1,70 @@
+// What an edit has to do, and when it may be refused, for claims to use.
+
+part of image
+
+// Whether this image came from `before` by an edit of one item. If that's an axis, every table that
+// uses it has its earlier values, read at the points that it has now. No other byte has changed.
+internal spec fn Image.is_edit_of(self, before: Image, id: Id) -> Bool {
+  identical(@layout, before.layout)
+    and @bytes.size == before.bytes.size
+    and id < @layout.items.size
+    and (every item in @layout.items {
+      if @item(id).is_axis() and item.uses_axis(id) {
+        before.gives(item, @grid(item), @bytes_of(item))
+      }
+    })
+    and every offset in 0..@bytes.size {
+      @bytes[offset] == before.bytes[offset]
+        or @item(id).covers(offset)
+        or (@item(id).is_axis()
+          and any item in @layout.items { item.uses_axis(id) and item.covers(offset) })
+    }
+}
+
+// Whether the cell at a position has been given a value, and the item's other cells are as before.
+internal spec fn Image.has_set(self, before: Image, id: Id, at: [Int], value: F64) -> Bool {
+  item = @item(id)
+  item.cell_at(at) returns (row, column)
+    and item.is_set(@bytes_of(item), before.bytes_of(item), row, column, value)
+}
+
+// Whether the position is wrong, the value has no word, or an axis can't take the new point.
+internal spec fn Image.cannot_set(self, id: Id, at: [Int], value: F64, locks: [Bool]) -> Bool {
+  item = @item(id)
+  item.cell_at(at) fails
+    or item.encoding.encode(value) is none
+    or (item.cell_at(at) returns (row, column) and any bytes: List<u8> {
+      bytes.size == item.end - item.start
+        and item.is_set(bytes, @bytes_of(item), row, column, value)
+        and not @can_take(id, bytes, locks)
+    })
+}
+
+// Whether an item may be given these bytes. An axis has to increase, and each of its tables has to
+// be able to follow. If one of those is locked, the axis has to keep the bytes that it has.
+internal spec fn Image.can_take(self, id: Id, bytes: [u8], locks: [Bool]) -> Bool {
+  not @item(id).is_axis()
+    or (@item(id).is_increasing(bytes) and every user, item in @layout.items {
+      if item.uses_axis(id) {
+        @resampled(item, @grid_with(item, id, bytes)) succeeds
+          and (not locks[user] or bytes == @bytes_of(@item(id)))
+      }
+    })
+}
+
+// Whether a table's new bytes are this image's table, resampled for an axis's new bytes.
+internal spec fn Image.follows(self, item: Item, bytes: [u8], axis: Id, axis_bytes: [u8]) -> Bool {
+  @resampled(item, @grid_with(item, axis, axis_bytes)) returns expected and bytes == expected
+}
+
+// Whether an item is locked, or is an axis of a locked table.
+internal spec fn Image.is_under_lock(self, id: Id, locks: [Bool]) -> Bool {
+  locks[id] or any user, item in @layout.items { locks[user] and item.uses_axis(id) }
+}
+
+// Whether each locked item, and each axis of a locked table, has the bytes that it had before.
+internal spec fn Image.keeps_locked(self, before: Image, locks: [Bool]) -> Bool {
+  identical(@layout, before.layout) and every id, item in @layout.items {
+    if @is_under_lock(id, locks) { @bytes_of(item) == before.bytes_of(item) }
+  }
+}
