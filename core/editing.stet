@@ -50,36 +50,37 @@ fn Image.move_axis(edit self, axis: Id, bytes: [u8], locks: [Bool]) fails Proble
   claim succeeds == (old self).can_take(axis, bytes, locks)
   claim if not locks[axis] { @keeps_locked(old self, locks) }
 
+  // An axis that keeps its bytes hasn't moved, so no table is resampled and no lock is in the way.
+  if bytes == @bytes_of(@item(axis)) {
+    proof gives_its_own_bytes(self)
+    return
+  }
+
   @item(axis).check_increasing(bytes)
-  if bytes != @bytes_of(@item(axis)) and @locked_table_of(axis, locks) is some(table) {
-    fail @item(table).problem(:locked)
+  if @locked_table_of(axis, locks) is some(table) { fail @item(table).problem(:locked) }
+  @apply(@patches_to_move(axis, bytes))
+}
+
+// Returns a patch for an axis and one for each of its tables. It fails if a table can't follow.
+fn Image.patches_to_move(self, axis: Id, bytes: [u8]) -> List<Patch> fails Problem {
+  proved require @accepts(axis, bytes) and @item(axis).is_axis()
+  claim succeeds == @can_tables_follow(axis, bytes)
+  claim if succeeds {
+    @are_patches_to_move(result, axis, bytes, @layout.items.size)
   }
 
   var patches = List<Patch>()
   for id, item in @layout.items {
-    invariant every patch in patches {
-      patch.id < id
-        and @accepts(patch.id, patch.bytes)
-        and (patch.id == axis or @item(patch.id).uses_axis(axis))
-        and (patch.id == axis or not locks[patch.id] or patch.bytes == @bytes_of(@item(patch.id)))
-    }
-
-    invariant id <= axis or any patch in patches { patch.id == axis and patch.bytes == bytes }
-    invariant every done in 0..id {
-      done == axis or not @item(done).uses_axis(axis) or any patch in patches {
-        patch.id == done and @follows(@item(done), patch.bytes, axis, bytes)
-      }
-    }
+    invariant @are_patches_to_move(patches, axis, bytes, id)
 
     if id == axis {
       patches.push(Patch { id, bytes })
     } else if item.uses_axis(axis) {
-      proof same_bytes_keep_grid(self, id, axis, bytes)
       patches.push(Patch { id, bytes: @resampled(item, @grid_with(item, axis, bytes)) })
     }
   }
 
-  @apply(patches)
+  patches
 }
 
 // Returns the locked table with the lowest address, of those that use an axis.

@@ -40,21 +40,20 @@ internal spec fn Image.cannot_set(self, id: Id, at: [Int], value: F64, locks: [B
     })
 }
 
-// Whether an item may be given these bytes. An axis has to increase, and each of its tables has to
-// be able to follow. If one of those is locked, the axis has to keep the bytes that it has.
+// Whether an item may be given these bytes. An axis that moves has to increase, and each of its
+// tables has to be unlocked and able to follow.
 internal spec fn Image.can_take(self, id: Id, bytes: [u8], locks: [Bool]) -> Bool {
   not @item(id).is_axis()
-    or (@item(id).is_increasing(bytes) and every user, item in @layout.items {
-      if item.uses_axis(id) {
-        @resampled(item, @grid_with(item, id, bytes)) succeeds
-          and (not locks[user] or bytes == @bytes_of(@item(id)))
-      }
-    })
+    or bytes == @bytes_of(@item(id))
+    or (@item(id).is_increasing(bytes)
+      and @can_tables_follow(id, bytes)
+      and every user, item in @layout.items { not (locks[user] and item.uses_axis(id)) })
 }
 
-// Whether a table's new bytes are this image's table, resampled for an axis's new bytes.
-internal spec fn Image.follows(self, item: Item, bytes: [u8], axis: Id, axis_bytes: [u8]) -> Bool {
-  @resampled(item, @grid_with(item, axis, axis_bytes)) returns expected and bytes == expected
+spec fn Image.can_tables_follow(self, axis: Id, bytes: [u8]) -> Bool {
+  every item in @layout.items {
+    if item.uses_axis(axis) { @resampled(item, @grid_with(item, axis, bytes)) succeeds }
+  }
 }
 
 // Whether an item is locked, or is an axis of a locked table.
