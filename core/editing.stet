@@ -1,13 +1,15 @@
-// Edits one item of an image. If that's an axis, its tables follow it.
+// Edits one item of an image. If that's an axis, its tables follow it. The caller has to refuse an
+// item that is itself locked.
 
 part of image
 
+import ./locks { Locks }
+
 // Changes one value. Nothing depends on a constant or a table, so that's done in place.
-// Here and below, `locks` says by id which items are locked.
-internal fn Image.set(edit self, id: Id, at: [Int], value: F64, locks: [Bool]) fails Problem {
-  require locks.size == @layout.items.size
+internal fn Image.set(edit self, id: Id, at: [Int], value: F64, locks: Locks) fails Problem {
+  proved require locks.are_for(@layout)
   claim if fails { identical(self, old self) } else { @is_edit_of(old self, id) }
-  claim if not locks[id] { @keeps_locked(old self, locks) }
+  claim if not locks.has(id) { @keeps_held(old self, locks) }
   claim if succeeds { @has_set(old self, id, at, value) }
   claim if fails { (old self).cannot_set(id, at, value, locks) }
 
@@ -24,8 +26,8 @@ internal fn Image.set(edit self, id: Id, at: [Int], value: F64, locks: [Bool]) f
 }
 
 // Replaces all of an item's bytes.
-internal fn Image.replace(edit self, id: Id, bytes: [u8], locks: [Bool]) fails Problem {
-  require locks.size == @layout.items.size
+internal fn Image.replace(edit self, id: Id, bytes: [u8], locks: Locks) fails Problem {
+  proved require locks.are_for(@layout)
   claim if fails {
     identical(self, old self)
   } else {
@@ -33,14 +35,15 @@ internal fn Image.replace(edit self, id: Id, bytes: [u8], locks: [Bool]) fails P
   }
 
   claim succeeds == (old self).can_take(id, bytes, locks)
-  claim if not locks[id] { @keeps_locked(old self, locks) }
+  claim if not locks.has(id) { @keeps_held(old self, locks) }
 
   if @item(id).is_axis() { @move_axis(id, bytes, locks) } else { @put(id, bytes) }
 }
 
 // Every table is worked out before anything is written, so a refusal changes nothing.
-fn Image.move_axis(edit self, axis: Id, bytes: [u8], locks: [Bool]) fails Problem {
-  require @item(axis).is_axis(), locks.size == @layout.items.size
+fn Image.move_axis(edit self, axis: Id, bytes: [u8], locks: Locks) fails Problem {
+  require @item(axis).is_axis()
+  proved require locks.are_for(@layout)
   claim if fails {
     identical(self, old self)
   } else {
@@ -48,7 +51,7 @@ fn Image.move_axis(edit self, axis: Id, bytes: [u8], locks: [Bool]) fails Proble
   }
 
   claim succeeds == (old self).can_take(axis, bytes, locks)
-  claim if not locks[axis] { @keeps_locked(old self, locks) }
+  claim if not locks.has(axis) { @keeps_held(old self, locks) }
 
   // An axis that keeps its bytes hasn't moved, so no table is resampled and no lock is in the way.
   if bytes == @bytes_of(@item(axis)) {
@@ -57,7 +60,7 @@ fn Image.move_axis(edit self, axis: Id, bytes: [u8], locks: [Bool]) fails Proble
   }
 
   @item(axis).check_increasing(bytes)
-  if @locked_table_of(axis, locks) is some(table) { fail @item(table).problem(:locked) }
+  if locks.first_table_on(@layout, axis) is some(table) { fail @item(table).problem(:locked) }
   @apply(@patches_to_move(axis, bytes))
 }
 
@@ -81,22 +84,6 @@ fn Image.patches_to_move(self, axis: Id, bytes: [u8]) -> List<Patch> fails Probl
   }
 
   patches
-}
-
-// Returns the locked table with the lowest address, of those that use an axis.
-fn Image.locked_table_of(self, axis: Id, locks: [Bool]) -> Id? {
-  require locks.size == @layout.items.size
-  claim if result is some(id) {
-    id < locks.size and locks[id] and @item(id).uses_axis(axis)
-  } else {
-    every id, item in @layout.items { not (locks[id] and item.uses_axis(axis)) }
-  }
-
-  for id, item in @layout.items {
-    if locks[id] and item.uses_axis(axis) { return id }
-  }
-
-  none
 }
 
 // Returns the points that an item's axes would have if one axis had these bytes.

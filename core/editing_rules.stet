@@ -29,7 +29,7 @@ internal spec fn Image.has_set(self, before: Image, id: Id, at: [Int], value: F6
 }
 
 // Whether the position is wrong, the value has no word, or an axis can't take the new point.
-internal spec fn Image.cannot_set(self, id: Id, at: [Int], value: F64, locks: [Bool]) -> Bool {
+internal spec fn Image.cannot_set(self, id: Id, at: [Int], value: F64, locks: Locks) -> Bool {
   item = @item(id)
   item.cell_at(at) fails
     or item.encoding.encode(value) is none
@@ -42,12 +42,12 @@ internal spec fn Image.cannot_set(self, id: Id, at: [Int], value: F64, locks: [B
 
 // Whether an item may be given these bytes. An axis that moves has to increase, and each of its
 // tables has to be unlocked and able to follow.
-internal spec fn Image.can_take(self, id: Id, bytes: [u8], locks: [Bool]) -> Bool {
+internal spec fn Image.can_take(self, id: Id, bytes: [u8], locks: Locks) -> Bool {
   not @item(id).is_axis()
     or bytes == @bytes_of(@item(id))
     or (@item(id).is_increasing(bytes)
       and @can_tables_follow(id, bytes)
-      and every user, item in @layout.items { not (locks[user] and item.uses_axis(id)) })
+      and not locks.has_table_on(@layout, id))
 }
 
 spec fn Image.can_tables_follow(self, axis: Id, bytes: [u8]) -> Bool {
@@ -56,14 +56,9 @@ spec fn Image.can_tables_follow(self, axis: Id, bytes: [u8]) -> Bool {
   }
 }
 
-// Whether an item is locked, or is an axis of a locked table.
-internal spec fn Image.is_under_lock(self, id: Id, locks: [Bool]) -> Bool {
-  locks[id] or any user, item in @layout.items { locks[user] and item.uses_axis(id) }
-}
-
-// Whether each locked item, and each axis of a locked table, has the bytes that it had before.
-internal spec fn Image.keeps_locked(self, before: Image, locks: [Bool]) -> Bool {
+// Whether each held item has the bytes that it had before.
+internal spec fn Image.keeps_held(self, before: Image, locks: Locks) -> Bool {
   identical(@layout, before.layout) and every id, item in @layout.items {
-    if @is_under_lock(id, locks) { @bytes_of(item) == before.bytes_of(item) }
+    if locks.is_held(@layout, id) { @bytes_of(item) == before.bytes_of(item) }
   }
 }

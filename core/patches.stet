@@ -15,10 +15,14 @@ internal fn Image.apply(edit self, patches: [Patch]) {
       or any patch in patches { @item(patch.id).covers(offset) }
   }
 
+  claim every id, item in @layout.items {
+    @bytes_of(item) == (old self).bytes_of(item) or any patch in patches { patch.id == id }
+  }
+
   for patch in patches { @put(patch.id, patch.bytes) }
 }
 
-fn Image.put(edit self, id: Id, bytes: [u8]) {
+internal fn Image.put(edit self, id: Id, bytes: [u8]) {
   proved require @accepts(id, bytes)
   claim identical(@layout, old @layout) and @bytes.size == old @bytes.size
   claim every offset in 0..@bytes.size {

@@ -1,144 +1,79 @@
-// Reverts all of an image but its locked items. A table's values only mean something at its axes'
-// points, so a locked table holds its axes, and the other tables of an axis that stays follow it.
+// Reverts all of an image but its held items, which locks.stet defines.
 
 part proofs/revert
 
-import ./image { Image, Patch, is_in_order }
-import ./item { Id, Item }
+import ./image { Image, Patch, gives_its_own_bytes, is_in_order }
+import ./item { Id }
+import ./locks { Locks }
 import ./problem { Problem }
-import ./resample { Grid }
+import ./revert_rules { has_table_to_resample, is_revert }
 
-// Returns the reference, apart from the items that have to stay as they are in the working image.
-// The tables of an axis that stays are resampled onto its points, and it fails if one can't be.
-pub fn reverted(working: Image, reference: Image, locks: [Bool]) -> Image fails Problem {
-  proved require are_alike(working, reference, locks)
-  claim if succeeds { result.keeps_locked(working, locks) }
+// Returns the reference, but with the working image's bytes for the held items. The other tables of
+// a held axis are resampled onto its points, and it fails if one can't be.
+pub fn reverted(working: Image, reference: Image, locks: Locks) -> Image fails Problem {
+  proved require identical(working.layout, reference.layout), locks.are_for(working.layout)
+  claim if succeeds { result.keeps_held(working, locks) }
   claim if succeeds { is_revert(result, working, reference, locks) }
-  claim if fails { has_moved_axis_under_lock(working, reference, locks) }
-  claim if not locks.has(true) { succeeds and identical(result, reference) }
+  claim if fails { has_table_to_resample(working, reference, locks) }
+  claim if locks.is_empty() { succeeds and identical(result, reference) }
 
-  if not locks.has(true) {
-    prove every item in reference.layout.items { reference.grid(item) == reference.grid(item) }
-    prove every id in 0..locks.size { not working.is_under_lock(id, locks) }
+  if locks.first() is none {
+    // Each table is already at its own points, so its bytes count as the reference's values there.
+    proof gives_its_own_bytes(reference)
     return reference
   }
 
-  stays = staying(working, locks)
-  image = mixed(working, reference, stays)
-  prove every id, item in working.layout.items {
-    identical(image.grid(item), grid_after(working, reference, item, stays))
-  } by {
-    ends_up_with_grid(working, reference, image, stays, id)
+  var image = with_held_items(working, reference, locks)
+  spec before = image
+  proof only_held_axes_differ(before, working, reference, locks)
+  patches = unlocked_tables_for(image, reference, locks)
+  image.apply(patches)
+  proof tables_finish_the_revert(before, image, working, reference, locks, patches)
+  image
+}
+
+// Returns the reference with the working image's bytes for the held items. That settles every axis,
+// but leaves the unlocked tables as they were for the reference's points.
+fn with_held_items(working: Image, reference: Image, locks: Locks) -> Image {
+  proved require identical(working.layout, reference.layout), locks.are_for(working.layout)
+  claim has_held_items(result, working, reference, locks)
+
+  var image = copy reference
+  held = locks.held(working.layout)
+  for done, id in held {
+    invariant identical(image.layout, working.layout)
+    invariant every each, item in working.layout.items {
+      image.bytes_of(item)
+        == if held[..done].has(each) { working.bytes_of(item) } else { reference.bytes_of(item) }
+    }
+
+    image.put(id, working.bytes_of(working.item(id)))
   }
 
   image
 }
 
-// Returns the reference with the working image's bytes for the items that stay, and with its other
-// tables at the points that their axes then have.
-fn mixed(working: Image, reference: Image, stays: [Bool]) -> Image fails Problem {
-  proved require are_alike(working, reference, stays)
-  claim if succeeds { identical(result.layout, working.layout) }
+// Returns a patch for each unlocked table, with the reference's values at the image's points.
+fn unlocked_tables_for(image: Image, reference: Image, locks: Locks) -> List<Patch> fails Problem {
+  proved require identical(image.layout, reference.layout), locks.are_for(image.layout)
   claim if succeeds {
-    every id, item in working.layout.items {
-      is_mixed(working, reference, stays, id, result.bytes_of(item))
-    }
+    are_table_patches(result, image, reference, locks, image.layout.items.size)
   }
 
   claim if fails {
-    any id, item in working.layout.items {
-      not stays[id] and uses_moved_axis(working, reference, item, stays)
+    any id, item in image.layout.items {
+      not locks.has(id) and image.grid(item) != reference.grid(item)
     }
   }
 
   var patches = List<Patch>()
-  for id, item in working.layout.items {
-    invariant every patch in patches {
-      patch.id < id
-        and reference.accepts(patch.id, patch.bytes)
-        and (stays[patch.id] or working.item(patch.id).is_table())
-    }
-
-    invariant is_in_order(patches)
-    invariant every done in 0..id {
-      not (stays[done] or working.item(done).is_table()) or any patch in patches {
-        patch.id == done and is_mixed(working, reference, stays, done, patch.bytes)
-      }
-    }
-
-    if stays[id] {
-      patches.push(Patch { id, bytes: working.bytes_of(item) })
-    } else if item.is_table() {
-      grid = grid_after(working, reference, item, stays)
-      proof keeps_grid(working, reference, stays, id)
-      patches.push(Patch { id, bytes: reference.resampled(item, grid) })
-    }
-  }
-
-  var image = copy reference
-  image.apply(patches)
-  prove every id, item in working.layout.items {
-    stays[id] or item.is_table() or image.bytes_of(item) == reference.bytes_of(item)
-  }
-
-  image
-}
-
-// Says by id which items stay: the locked ones, and the axes of the locked tables.
-fn staying(image: Image, locks: [Bool]) -> List<Bool> {
-  proved require locks.size == image.layout.items.size
-  claim result.size == locks.size
-  claim every id in 0..locks.size { result[id] == image.is_under_lock(id, locks) }
-
-  var stays = copy locks
   for id, item in image.layout.items {
-    if not locks[id] { continue }
-    if item.row_axis is some(axis) { stays[axis] = true }
-    if item.column_axis is some(axis) { stays[axis] = true }
-  }
+    invariant are_table_patches(patches, image, reference, locks, id)
 
-  stays
-}
-
-// Returns the points that an item's axes have once those that don't stay are reverted.
-fn grid_after(working: Image, reference: Image, item: Item, stays: [Bool]) -> Grid {
-  proved require are_alike(working, reference, stays) and working.has_axes_of(item)
-  claim never panics
-  claim terminates
-
-  item.grid(id => {
-    axis = working.item(id)
-    axis.values(if stays[id] { working.bytes_of(axis) } else { reference.bytes_of(axis) })
-  })
-}
-
-spec fn are_alike(working: Image, reference: Image, locks: [Bool]) -> Bool {
-  identical(working.layout, reference.layout) and locks.size == working.layout.items.size
-}
-
-// Whether each item has the working image's bytes if a lock bears on it, and otherwise the
-// reference's values. A table has those at the points that its axes end up with, so none is left on
-// the wrong axes. This leaves no choice that could depend on where the items lie.
-pub spec fn is_revert(after: Image, working: Image, reference: Image, locks: [Bool]) -> Bool {
-  identical(after.layout, working.layout) and every id, item in after.layout.items {
-    bytes = after.bytes_of(item)
-    if working.is_under_lock(id, locks) {
-      bytes == working.bytes_of(item)
-    } else if item.is_table() {
-      reference.gives(item, after.grid(item), bytes)
-    } else {
-      bytes == reference.bytes_of(item)
+    if item.is_table() and not locks.has(id) {
+      patches.push(Patch { id, bytes: reference.resampled(item, image.grid(item)) })
     }
   }
-}
 
-// Whether a table that isn't locked uses an axis that has moved, and that a lock bears on.
-pub spec fn has_moved_axis_under_lock(working: Image, reference: Image, locks: [Bool]) -> Bool {
-  any user, item in working.layout.items {
-    not locks[user] and any id, axis in working.layout.items {
-      item.uses_axis(id)
-        and working.bytes_of(axis) != reference.bytes_of(axis)
-        and working.is_under_lock(id, locks)
-    }
-  }
+  patches
 }

@@ -3,9 +3,11 @@
 import ./image { Image }
 import ./item { Id }
 import ./layout { Layout }
+import ./locks { Locks }
 import ./problem { Problem }
 import ./report { Report }
-import ./revert { has_moved_axis_under_lock, is_revert, reverted }
+import ./revert { reverted }
+import ./revert_rules { has_table_to_resample, is_revert }
 import ./transfer { transfer }
 import ./transfer_rules {
   are_true_warnings, is_accounted_for, is_only_moved, is_true_report, keeps_if_unchanged,
@@ -14,18 +16,13 @@ import ./transfer_rules {
 
 // A tuning session. Edits go to the working image, and the reference image is there to compare it
 // with and to go back to.
-pub type Tune {
-  pub readonly working: Image,
-  pub readonly reference: Image,
-  // Whether each item is locked, by its id.
-  locks: List<Bool>,
-}
+pub type Tune { pub readonly working: Image, pub readonly reference: Image, locks: Locks }
   claim identical(@working.layout, @reference.layout)
   claim every pub method except [keep_as_reference] { identical(@reference, old @reference) }
-  claim @locks.size == @working.layout.items.size
+  claim @locks.are_for(@working.layout)
   claim every pub method except [lock, unlock] { @locks == old @locks }
-  // No call changes the bytes of a locked item, or those of a locked table's axes.
-  claim every pub method { @working.keeps_locked(old @working, old @locks) }
+  // No call changes the bytes of a held item: one that is locked, or is an axis of a locked table.
+  claim every pub method { @working.keeps_held(old @working, old @locks) }
 
 // Both images start as `bytes`, whose first byte is at the description's base address. It fails if
 // an item goes past their end, or if an axis in them isn't strictly increasing.
@@ -34,11 +31,11 @@ pub fn Tune.new(take layout: Layout, take bytes: List<u8>) -> Tune fails Problem
     result.working.bytes == bytes
       and result.reference.bytes == bytes
       and identical(result.working.layout.items, layout.items)
-      and not result.locks.has(true)
+      and result.locks.is_empty()
   }
 
   opened = image.open(layout, bytes)
-  Tune { working: opened, reference: opened, locks: List.filled(opened.layout.items.size, false) }
+  Tune { working: opened, reference: opened, locks: Locks(opened.layout) }
 }
 
 // Stores one physical value, as the nearest step that is within the item's limits. `at` is [] for a
@@ -49,7 +46,7 @@ pub fn Tune.set(edit self, name: Str, value: F64, at: [Int] = []) fails Problem 
   claim if fails { identical(self, old self) }
   claim if succeeds {
     @working.layout.find(name) is some(id)
-      and not @locks[id]
+      and not @locks.has(id)
       and @working.is_edit_of(old @working, id)
       and @working.has_set(old @working, id, at, value)
   }
@@ -57,11 +54,13 @@ pub fn Tune.set(edit self, name: Str, value: F64, at: [Int] = []) fails Problem 
   claim if @working.layout.find(name) is some(id) and not @working.item(id).is_axis() {
     item = @working.item(id)
     succeeds
-      == (not @locks[id] and item.cell_at(at) succeeds and item.encoding.encode(value) is not none)
+      == (not @locks.has(id)
+        and item.cell_at(at) succeeds
+        and item.encoding.encode(value) is not none)
   }
 
   claim if fails and @working.layout.find(name) is some(id) {
-    @locks[id] or @working.cannot_set(id, at, value, @locks)
+    @locks.has(id) or @working.cannot_set(id, at, value, @locks)
   }
 
   @working.set(@unlocked_id(name), at, value, @locks)
@@ -73,13 +72,13 @@ pub fn Tune.set_values(edit self, name: Str, values: [F64]) fails Problem {
   claim if fails { identical(self, old self) }
   claim if succeeds {
     @working.layout.find(name) is some(id)
-      and not @locks[id]
+      and not @locks.has(id)
       and @working.is_edit_of(old @working, id)
       and @working.item(id).holds(@working.bytes_of(@working.item(id)), values)
   }
 
   claim if @working.layout.find(name) is some(id)
-      and not @locks[id]
+      and not @locks.has(id)
       and @working.item(id).can_hold(values) {
     @working.item(id).encode(values) returns bytes
       and succeeds == (old @working).can_take(id, bytes, @locks)
@@ -110,7 +109,7 @@ pub fn Tune.revert(edit self, name: Str) fails Problem {
   claim if fails { identical(self, old self) }
   claim if succeeds {
     @working.layout.find(name) is some(id)
-      and not @locks[id]
+      and not @locks.has(id)
       and @working.is_edit_of(old @working, id)
   }
 
@@ -119,7 +118,7 @@ pub fn Tune.revert(edit self, name: Str) fails Problem {
     if item.is_table() {
       fails or @reference.gives(item, (old @working).grid(item), @working.bytes_of(item))
     } else {
-      (fails and (item.is_axis() or @locks[id]))
+      (fails and (item.is_axis() or @locks.has(id)))
         or (succeeds and @working.bytes_of(item) == @reference.bytes_of(item))
     }
   }
@@ -128,7 +127,7 @@ pub fn Tune.revert(edit self, name: Str) fails Problem {
   claim if @working.layout.find(name) is some(id) {
     item = @working.item(id)
     succeeds
-      == if @locks[id] {
+      == if @locks.has(id) {
         false
       } else if item.is_table() {
         @reference.resampled(item, (old @working).grid(item)) succeeds
@@ -143,14 +142,14 @@ pub fn Tune.revert(edit self, name: Str) fails Problem {
   @working.replace(id, bytes, @locks)
 }
 
-// Reverts every item but the locked ones and the axes of locked tables. The other tables of an axis
-// that stays are resampled onto its points, as `revert` does. It fails, and changes nothing, only
-// if that would give one of them a value outside its limits.
+// Reverts every item but the held ones, which are those that are locked and the axes of locked
+// tables. The other tables of a held axis are resampled onto its points, as `revert` does. It
+// fails, and changes nothing, only if that would give one of them a value outside its limits.
 pub fn Tune.revert_all(edit self) fails Problem {
   claim if fails { identical(self, old self) }
   claim if succeeds { is_revert(@working, old @working, @reference, @locks) }
-  claim if fails { has_moved_axis_under_lock(old @working, @reference, @locks) }
-  claim if not @locks.has(true) { succeeds and identical(@working, old @reference) }
+  claim if fails { has_table_to_resample(old @working, @reference, @locks) }
+  claim if @locks.is_empty() { succeeds and identical(@working, old @reference) }
 
   @working = reverted(@working, @reference, @locks)
 }
@@ -170,10 +169,10 @@ pub fn Tune.transfer_from(edit self, source: Image) -> Report fails Problem {
   claim if fails { identical(self, old self) }
   claim keeps_other_bytes(old @working, @working)
 
-  claim if @locks.has(true) { fails }
+  claim if not @locks.is_empty() { fails }
 
   // Without locks, firmware whose tables were only rearranged is never refused.
-  claim if fails and not @locks.has(true) {
+  claim if fails and @locks.is_empty() {
     any item in @working.layout.items {
       item.is_table() and not is_only_moved(source, @working, item)
     }
@@ -197,7 +196,7 @@ pub fn Tune.transfer_from(edit self, source: Image) -> Report fails Problem {
     }
   }
 
-  if @locks.find(true) is some(id) { fail @working.item(id).problem(:locked) }
+  if @locks.first() is some(id) { fail @working.item(id).problem(:locked) }
   transfer(source, edit @working)
 }
 
@@ -207,14 +206,14 @@ pub fn Tune.lock(edit self, name: Str) fails Problem {
   claim succeeds == (@working.layout.find(name) is not none)
   claim @has_set_lock(old self, name, true)
 
-  @locks[@working.id_of(name)] = true
+  @locks.set(@working.id_of(name), true)
 }
 
 pub fn Tune.unlock(edit self, name: Str) fails Problem {
   claim succeeds == (@working.layout.find(name) is not none)
   claim @has_set_lock(old self, name, false)
 
-  @locks[@working.id_of(name)] = false
+  @locks.set(@working.id_of(name), false)
 }
 
 // Whether any item of this name is locked or unlocked as given, and all else is as it was.
@@ -222,17 +221,17 @@ spec fn Tune.has_set_lock(self, before: Tune, name: Str, is_locked: Bool) -> Boo
   identical(@working, before.working)
     and identical(@reference, before.reference)
     and every id, item in @working.layout.items {
-      @locks[id] == if item.name() == name { is_locked } else { before.locks[id] }
+      @locks.has(id) == if item.name() == name { is_locked } else { before.locks.has(id) }
     }
 }
 
 // Returns the names of the locked items, in order of address.
 pub fn Tune.locked(self) -> List<Text> {
-  claim every id, item in @working.layout.items { result.has(item.name()) == @locks[id] }
+  claim every id, item in @working.layout.items { result.has(item.name()) == @locks.has(id) }
 
   var names = List<Text>()
   for id, item in @working.layout.items {
-    if @locks[id] { names.push(item.name()) }
+    if @locks.has(id) { names.push(item.name()) }
   }
 
   names
@@ -240,6 +239,6 @@ pub fn Tune.locked(self) -> List<Text> {
 
 fn Tune.unlocked_id(self, name: Str) -> Id fails Problem {
   id = @working.id_of(name)
-  if @locks[id] { fail @working.item(id).problem(:locked) }
+  if @locks.has(id) { fail @working.item(id).problem(:locked) }
   id
 }
