@@ -4,6 +4,7 @@ part proofs/transfer
 
 import ./image { Image, Patch }
 import ./item { Id, Item, same_words_increase_alike, same_words_read_alike }
+import ./matching { check_comparable, is_turned, is_unchanged }
 import ./problem { Problem }
 import ./report { Entry, Obstacle, Outcome, Report }
 import ./resample { Grid, transpose }
@@ -147,8 +148,7 @@ fn convert(source: Image, tuned: Item, target: Image, item: Item) -> Carried fai
   claim if succeeds and item.is_axis() { item.is_increasing(result.bytes) }
   claim if fails obstacle { pair.is_stopped_by(obstacle, target.grid(item)) }
 
-  if item.definition.shape != tuned.definition.shape { fail Obstacle.different_shape }
-  if item.definition.unit != tuned.definition.unit { fail Obstacle.different_unit }
+  check_comparable(source, tuned, target, item)
   values = tuned.values(source.bytes_of(tuned))
   carried = converted(tuned, item, values)
   if item.is_axis() {
@@ -187,34 +187,6 @@ fn carry_table(source: Image, target: Image, item: Item) -> Carried fails Proble
   }
 }
 
-// Whether an item and all of its axes are defined as they were.
-fn is_unchanged(source: Image, tuned: Item, target: Image, item: Item) -> Bool {
-  item.is_defined_like(tuned)
-    and is_same_axis(source, tuned.row_axis, target, item.row_axis)
-    and is_same_axis(source, tuned.column_axis, target, item.column_axis)
-}
-
-fn is_same_axis(source: Image, tuned: Id?, target: Image, axis: Id?) -> Bool {
-  match (tuned, axis) {
-    (some(before), some(after)) => target.item(after).is_defined_like(source.item(before))
-    else => tuned is none and axis is none
-  }
-}
-
-// Returns the points that a table's axes will have after the transfer.
-fn carried_grid(source: Image, target: Image, item: Item) -> Grid {
-  proved require target.has(item)
-  claim if item.is_table() { item.is_sized_for(result) }
-
-  item.grid(id => carried_points(source, target, id))
-}
-
-fn carried_points(source: Image, target: Image, axis: Id) -> List<F64> {
-  proved require axis < target.layout.items.size and target.item(axis).is_axis()
-
-  target.item(axis).values(carry_alone(source, target, target.item(axis)).bytes)
-}
-
 fn convert_table(source: Image, tuned: Item, target: Image, item: Item, grid: Grid) -> Carried
     fails Obstacle {
   proved require source.has(tuned) and target.has(item) and item.is_table()
@@ -223,8 +195,9 @@ fn convert_table(source: Image, tuned: Item, target: Image, item: Item, grid: Gr
   claim if succeeds { pair.has_followed(result.outcome, grid, result.bytes) }
   claim if fails obstacle { pair.is_stopped_by(obstacle, grid) }
 
+  check_comparable(source, tuned, target, item)
   var values = tuned.values(source.bytes_of(tuned)), tuned_grid = source.grid(tuned)
-  if needs_turning(source, tuned, target, item) {
+  if is_turned(source, tuned, target, item) {
     values = transpose(values, tuned.rows, tuned.columns)
     swap(edit tuned_grid.rows, edit tuned_grid.columns)
   }
@@ -243,31 +216,18 @@ fn convert_table(source: Image, tuned: Item, target: Image, item: Item, grid: Gr
   }
 }
 
-// Whether a map's rows and columns have changed places. Fails if the table measures something else.
-fn needs_turning(source: Image, tuned: Item, target: Image, item: Item) -> Bool fails Obstacle {
-  proved require source.has(tuned) and target.has(item) and item.is_table()
-  spec pair = pair_of(source, tuned, target, item)
-  claim if succeeds { pair.is_comparable() and result == pair.is_turned }
-  claim if fails obstacle { pair.differs_by(obstacle) }
+// Returns the points that a table's axes will have after the transfer.
+fn carried_grid(source: Image, target: Image, item: Item) -> Grid {
+  proved require target.has(item)
+  claim if item.is_table() { item.is_sized_for(result) }
 
-  if item.shape().size != tuned.shape().size or not tuned.is_table() {
-    fail Obstacle.different_shape
-  }
-
-  if item.definition.unit != tuned.definition.unit { fail Obstacle.different_unit }
-
-  (rows, columns) = (quantity(source, tuned.row_axis), quantity(source, tuned.column_axis))
-  after = (quantity(target, item.row_axis), quantity(target, item.column_axis))
-  if after == (rows, columns) { return false }
-  if after != (columns, rows) { fail Obstacle.different_axes }
-  true
+  item.grid(id => carried_points(source, target, id))
 }
 
-// Returns an axis's name and unit. A unit alone can't show that two axes measure the same thing, as
-// with the angles of the steering wheel and of the road wheels.
-fn quantity(image: Image, axis: Id?) -> (Text, Text)? {
-  definition = image.item(try axis).definition
-  (definition.name, definition.unit)
+fn carried_points(source: Image, target: Image, axis: Id) -> List<F64> {
+  proved require axis < target.layout.items.size and target.item(axis).is_axis()
+
+  target.item(axis).values(carry_alone(source, target, target.item(axis)).bytes)
 }
 
 fn copied(source: Image, tuned: Item, item: Item) -> Carried {
