@@ -1,4 +1,8 @@
 // Carries a tune from one firmware's image into another's. Items are matched by name.
+//
+// An item takes one of two paths: a constant or an axis depends on no other item, and a table
+// depends on the points that its axes end up with. On each path, `carry_` settles what becomes of
+// the item, and `fit_` tries to store the tuned values of one that has been redefined.
 
 part proofs/transfer
 
@@ -53,7 +57,7 @@ pub fn transfer(source: Image, edit target: Image) -> Report fails Problem {
       patch.id == done and target.accepts(done, patch.bytes)
     }
 
-    Carried { bytes, outcome } = carry(source, target, id)
+    Carried { bytes, outcome } = work_out(source, target, id)
     patches.push(Patch { id, bytes })
     entries.push(Entry { item: item.name(), outcome })
   }
@@ -95,7 +99,8 @@ fn removed(source: Image, target: Image) -> List<Entry> {
   entries
 }
 
-fn carry(source: Image, target: Image, id: Id) -> Carried fails Problem {
+// Returns what an item will get, by the path for its kind.
+fn work_out(source: Image, target: Image, id: Id) -> Carried fails Problem {
   proved require id < target.layout.items.size
   claim if fails {
     target.item(id).is_table() and not is_only_moved(source, target, target.item(id))
@@ -115,12 +120,12 @@ fn carry(source: Image, target: Image, id: Id) -> Carried fails Problem {
   if item.is_table() {
     carry_table(source, target, item)
   } else {
-    carry_alone(source, target, item)
+    carry_constant_or_axis(source, target, item)
   }
 }
 
-// Carries a constant or an axis, which depend on no other item.
-fn carry_alone(source: Image, target: Image, item: Item) -> Carried {
+// One that is new or can't follow keeps its own bytes, so this never fails.
+fn carry_constant_or_axis(source: Image, target: Image, item: Item) -> Carried {
   proved require target.has(item) and not item.is_table()
   claim result.bytes.size == item.end - item.start
   claim if item.is_axis() { item.is_increasing(result.bytes) }
@@ -132,12 +137,14 @@ fn carry_alone(source: Image, target: Image, item: Item) -> Carried {
 
   tuned = source.item(id)
   if item.is_defined_like(tuned) { return copied(source, tuned, item) }
-  convert(source, tuned, target, item) catch obstacle {
+  fit_constant_or_axis(source, tuned, target, item) catch obstacle {
     Carried { bytes: target.bytes_of(item), outcome: :left_behind(obstacle) }
   }
 }
 
-fn convert(source: Image, tuned: Item, target: Image, item: Item) -> Carried fails Obstacle {
+// Converts the tuned values, or fails with what leaves the item behind.
+fn fit_constant_or_axis(source: Image, tuned: Item, target: Image, item: Item) -> Carried
+    fails Obstacle {
   proved require source.has(tuned) and target.has(item)
   proved require not item.is_table() and not is_same_definition(tuned.definition, item.definition)
   spec pair = pair_of(source, tuned, target, item)
@@ -159,7 +166,8 @@ fn convert(source: Image, tuned: Item, target: Image, item: Item) -> Carried fai
   carried
 }
 
-// Fails if the table gets no tuned values, and its own can't follow its axes either.
+// A table that is new or can't follow has its own values resampled onto the points that its axes
+// end up with. It fails if those can't follow either.
 fn carry_table(source: Image, target: Image, item: Item) -> Carried fails Problem {
   proved require target.has(item) and item.is_table()
   claim if fails { not is_only_moved(source, target, item) }
@@ -182,12 +190,14 @@ fn carry_table(source: Image, target: Image, item: Item) -> Carried fails Proble
   }
 
   grid = carried_grid(source, target, item)
-  convert_table(source, tuned, target, item, grid) catch obstacle {
+  fit_table(source, tuned, target, item, grid) catch obstacle {
     Carried { bytes: target.resampled(item, grid), outcome: :left_behind(obstacle) }
   }
 }
 
-fn convert_table(source: Image, tuned: Item, target: Image, item: Item, grid: Grid) -> Carried
+// Puts the tuned values on the points in `grid`, or fails with what leaves the table behind. They
+// are resampled if those points are new, and otherwise copied or converted.
+fn fit_table(source: Image, tuned: Item, target: Image, item: Item, grid: Grid) -> Carried
     fails Obstacle {
   proved require source.has(tuned) and target.has(item) and item.is_table()
   proved require item.is_sized_for(grid)
@@ -224,12 +234,16 @@ fn carried_grid(source: Image, target: Image, item: Item) -> Grid {
   item.grid(id => carried_points(source, target, id))
 }
 
+// The axis is carried afresh for each of its tables, since it may lie after them in memory, and
+// nothing is written until every item is worked out. It gets the same points each time, and has no
+// more of them than the table has cells.
 fn carried_points(source: Image, target: Image, axis: Id) -> List<F64> {
   proved require axis < target.layout.items.size and target.item(axis).is_axis()
 
-  target.item(axis).values(carry_alone(source, target, target.item(axis)).bytes)
+  target.item(axis).values(carry_constant_or_axis(source, target, target.item(axis)).bytes)
 }
 
+// Gives an item exactly the stored values that it had.
 fn copied(source: Image, tuned: Item, item: Item) -> Carried {
   claim result.outcome is :copied and item.has_words_of(result.bytes, tuned, source.bytes_of(tuned))
   claim if item.is_axis() and tuned.is_increasing(source.bytes_of(tuned)) {
@@ -241,6 +255,7 @@ fn copied(source: Image, tuned: Item, item: Item) -> Carried {
   Carried { bytes, outcome: :copied }
 }
 
+// Stores physical values in an item's new encoding, and measures how far that rounds them.
 fn converted(tuned: Item, item: Item, values: [F64]) -> Carried fails Obstacle {
   claim succeeds == item.can_hold(item.adopted(values, tuned))
   claim if fails obstacle { obstacle is :refused(_) }

@@ -23,8 +23,8 @@ spec fn is_carried_axis(source: Image, target: Image, item: Item, bytes: [u8]) -
   opaque
   not item.is_axis()
     or (target.has(item)
-      and carry_alone(source, target, item) returns _
-      and bytes == carry_alone(source, target, item).bytes)
+      and carry_constant_or_axis(source, target, item) returns _
+      and bytes == carry_constant_or_axis(source, target, item).bytes)
 }
 
 // The axes end up with the points that their tables were worked out for.
@@ -105,7 +105,7 @@ proof fn keeps_points(source: Image, tuned_id: Id, target: Image, id: Id) {
     points == tuned.values(source.bytes_of(tuned))
   }
 
-  if carry_alone(source, target, axis) returns carried {
+  if carry_constant_or_axis(source, target, axis) returns carried {
     same_words_read_alike(axis, carried.bytes, tuned, source.bytes_of(tuned))
   }
 }
