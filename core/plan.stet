@@ -6,10 +6,11 @@ import ./batch { Batch, Refusal, Write }
 import ./image { Image }
 import ./item { Id, Item }
 import ./plan_rules {
-  can_change, can_plan, differs, has_same_firmware, is_allowed_at, is_sound_batch, is_sound_plan,
-  keeps_tables_whole, names,
+  batch_keeps_ties, can_change, can_plan, changes, differs, has_same_firmware, is_allowed_at,
+  is_sound_batch, is_sound_plan, names,
 }
-import ./ties { are_groups, is_rising, keeps_whole, tied_groups }
+import ./tie_rules { are_groups, groups_keep_ties, is_rising }
+import ./ties { tied_groups }
 import ./write_rules { is_write_of, serves, spares }
 import ./writes { writes_for }
 

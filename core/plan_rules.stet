@@ -2,7 +2,8 @@
 
 import ./batch { Batch, Write }
 import ./image { Image }
-import ./item { Id, Item }
+import ./item { Item }
+import ./tie_rules { are_tied }
 import ./write_rules { is_write_of, serves, spares }
 
 // Whether none of the reasons to refuse a plan applies.
@@ -48,7 +49,7 @@ pub spec fn is_sound_plan(image: Image, car: [u8], max_write: Int, plan: [Batch]
 
   car.size == image.bytes.size
     and (every batch in plan { is_sound_batch(image, car, max_write, batch) })
-    and (every batch in plan { keeps_tables_whole(image, car, batch) })
+    and (every batch in plan { batch_keeps_ties(image, car, batch) })
     and (every item in image.layout.items {
       differs(image, car, item) == any batch in plan { names(batch, item) }
     })
@@ -88,25 +89,21 @@ pub spec fn is_in_an_item(image: Image, write: Write) -> Bool {
   any item in image.layout.items { is_write_of(item, image.bytes_of(item), write) }
 }
 
-pub spec fn keeps_tables_whole(image: Image, car: [u8], batch: Batch) -> Bool {
+// Whether a batch names both of two tied items, or neither.
+pub spec fn batch_keeps_ties(image: Image, car: [u8], batch: Batch) -> Bool {
   opaque
 
-  every id, item in image.layout.items {
-    names_both_or_neither(image, car, batch, id, item.row_axis)
-      and names_both_or_neither(image, car, batch, id, item.column_axis)
-      and names_both_or_neither(image, car, batch, item.row_axis, item.column_axis)
+  items = image.layout.items
+  every first in 0..items.size {
+    every second in 0..items.size {
+      if are_tied(items, changes(image, car), first, second) {
+        names(batch, items[first]) == names(batch, items[second])
+      }
+    }
   }
 }
 
-pub spec fn names_both_or_neither(
-  image: Image,
-  car: [u8],
-  batch: Batch,
-  first: Id?,
-  second: Id?,
-) -> Bool {
-  (some(first_id), some(second_id)) = (first, second) else return true
-  a = image.layout.items.get(first_id) else return true
-  b = image.layout.items.get(second_id) else return true
-  if differs(image, car, a) and differs(image, car, b) { names(batch, a) == names(batch, b) }
+// Says by id which items differ between the car and the image.
+pub spec fn changes(image: Image, car: [u8]) -> [Bool] {
+  image.layout.items.map(item => differs(image, car, item))
 }

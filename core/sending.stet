@@ -6,8 +6,9 @@ import ./batch { Batch, Write }
 import ./image { Image }
 import ./item { Id, Item }
 import ./plan_rules {
-  can_change, can_plan, differs, has_same_firmware, is_sound_plan, names, names_both_or_neither,
+  batch_keeps_ties, can_change, can_plan, changes, differs, has_same_firmware, is_sound_plan, names,
 }
+import ./tie_rules { are_tied, is_part_of }
 import ./write_rules { address_of, covers, is_write_of, is_written, misses, rises, serves, spares }
 
 // A car that has taken the first `counts[index]` writes of each batch, and now holds `bytes`.

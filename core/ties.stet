@@ -2,22 +2,21 @@
 
 import graph { UnionFind }
 import ./item { Id, Item }
+import ./tie_rules { are_groups, are_tied, groups_keep_ties, is_rising }
 
 // Returns the changed items in groups. Each group is in order of address, and the groups are in the
 // order of their first items.
 pub fn tied_groups(items: [Item], is_changed: [Bool]) -> List<List<Id>> {
   require is_changed.size == items.size
   claim are_groups(result, is_changed)
-  claim every group in result {
-    every id, item in items { keeps_whole(group, is_changed, id, item) }
-  }
+  claim groups_keep_ties(result, items, is_changed)
 
   var ties = UnionFind.new()
   for id, item in items {
-    invariant every done in 0..id {
-      are_tied(ties, is_changed, done, items[done].row_axis)
-        and are_tied(ties, is_changed, done, items[done].column_axis)
-        and are_tied(ties, is_changed, items[done].row_axis, items[done].column_axis)
+    invariant every first: Id, second: Id {
+      if are_tied(items[..id], is_changed, first, second) {
+        ties.smallest_in_set(first) == ties.smallest_in_set(second)
+      }
     }
 
     tie(edit ties, is_changed, id, item.row_axis)
@@ -66,50 +65,4 @@ fn grouped_by(lowest: [Id], is_changed: [Bool]) -> List<List<Id>> {
 
   groups.retain(group => not group.is_empty())
   groups
-}
-
-// Whether each changed item is in just one group, once, and no other item is in any.
-pub spec fn are_groups(groups: [List<Id>], is_changed: [Bool]) -> Bool {
-  (every group in groups {
-    is_rising(group) and every id in group { id < is_changed.size and is_changed[id] }
-  })
-    and (every id in 0..is_changed.size {
-      not is_changed[id] or any group in groups { group.has(id) }
-    })
-    and every later in 0..groups.size {
-      every earlier in 0..later {
-        every id in groups[earlier] { not groups[later].has(id) }
-      }
-    }
-}
-
-pub spec fn is_rising(ids: [Id]) -> Bool {
-  every later in 0..ids.size {
-    every earlier in 0..later { ids[earlier] < ids[later] }
-  }
-}
-
-// Whether a group has all that has changed of an item and its axes, or none of it.
-pub spec fn keeps_whole(group: [Id], is_changed: [Bool], id: Id, item: Item) -> Bool {
-  has_both_or_neither(group, is_changed, id, item.row_axis)
-    and has_both_or_neither(group, is_changed, id, item.column_axis)
-    and has_both_or_neither(group, is_changed, item.row_axis, item.column_axis)
-}
-
-pub spec fn has_both_or_neither(group: [Id], is_changed: [Bool], first: Id?, second: Id?) -> Bool {
-  if first is some(a)
-      and second is some(b)
-      and is_changed.get(a) == true
-      and is_changed.get(b) == true {
-    group.has(a) == group.has(b)
-  }
-}
-
-spec fn are_tied(ties: UnionFind, is_changed: [Bool], first: Id?, second: Id?) -> Bool {
-  if first is some(a)
-      and second is some(b)
-      and is_changed.get(a) == true
-      and is_changed.get(b) == true {
-    ties.smallest_in_set(a) == ties.smallest_in_set(b)
-  }
 }

@@ -77,20 +77,15 @@ proof fn groups_make_a_plan(
   require car.size == image.bytes.size, is_changed.size == image.layout.items.size
   require every id, item in image.layout.items { is_changed[id] == differs(image, car, item) }
   require are_groups(groups, is_changed), batches.size == groups.size
-  require every group in groups {
-    every id, item in image.layout.items { keeps_whole(group, is_changed, id, item) }
-  }
-
+  require groups_keep_ties(groups, image.layout.items, is_changed)
   require every index, batch in batches {
     is_sound_batch(image, car, max_write, batch) and names_just(image, batch, groups[index])
   }
 
   claim is_sound_plan(image, car, max_write, batches)
 
-  prove every index, batch in batches { keeps_tables_whole(image, car, batch) } by {
-    group_keeps_tables_whole(image, car, is_changed, groups[index], batch)
-  }
-
+  prove is_changed == changes(image, car)
+  prove every batch in batches { batch_keeps_ties(image, car, batch) }
   prove every id, item in image.layout.items {
     differs(image, car, item) == any batch in batches { names(batch, item) }
   } by {
@@ -98,17 +93,4 @@ proof fn groups_make_a_plan(
       names(batches[index], item)
     }
   }
-}
-
-proof fn group_keeps_tables_whole(
-  image: Image,
-  car: [u8],
-  is_changed: [Bool],
-  group: [Id],
-  batch: Batch,
-) {
-  require is_changed.size == image.layout.items.size, names_just(image, batch, group)
-  require every id, item in image.layout.items { is_changed[id] == differs(image, car, item) }
-  require every id, item in image.layout.items { keeps_whole(group, is_changed, id, item) }
-  claim keeps_tables_whole(image, car, batch)
 }

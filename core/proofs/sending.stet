@@ -68,11 +68,20 @@ pub proof fn leaves_whole_tables(
     is_as_in(car, image, now.bytes, id, item) or is_as_in(image.bytes, image, now.bytes, id, item)
   } by {
     prove image.has_axes_of(item)
-    move_together(image, car, max_write, plan, now, id, item.row_axis)
-    move_together(image, car, max_write, plan, now, id, item.column_axis)
-    move_together(image, car, max_write, plan, now, item.row_axis, item.column_axis)
-    move_together(image, car, max_write, plan, now, id, id)
+    prove every first: Id, second: Id {
+      if is_part_of(first, id, item) and is_part_of(second, id, item) {
+        are_in_step(image, car, now.bytes, first, second)
+      }
+    } by {
+      move_together(image, car, max_write, plan, now, id, first, second)
+    }
   }
+}
+
+// Whether two items are both as the car had them, or both as the image has them.
+spec fn are_in_step(image: Image, car: [u8], now: [u8], first: Id, second: Id) -> Bool {
+  (matches(car, image, now, first) and matches(car, image, now, second))
+    or (matches(image.bytes, image, now, first) and matches(image.bytes, image, now, second))
 }
 
 proof fn move_together(
@@ -81,24 +90,26 @@ proof fn move_together(
   max_write: Int,
   plan: [Batch],
   now: Progress,
-  first: Id?,
-  second: Id?,
+  id: Id,
+  first: Id,
+  second: Id,
 ) {
   require is_sound_plan(image, car, max_write, plan)
   require has_taken(image, car, plan, now), is_between_batches(plan, now)
-  require max(first else -1, second else -1) < image.layout.items.size
-  require every batch in plan { names_both_or_neither(image, car, batch, first, second) }
-  claim (matches(car, image, now.bytes, first) and matches(car, image, now.bytes, second))
-    or (matches(image.bytes, image, now.bytes, first)
-      and matches(image.bytes, image, now.bytes, second))
+  require max(id, max(first, second)) < image.layout.items.size
+  require is_part_of(first, id, image.item(id)), is_part_of(second, id, image.item(id))
+  claim are_in_step(image, car, now.bytes, first, second)
 
-  if first is some(id) {
-    follows_its_batch(image, car, max_write, plan, now, image.item(id))
+  spec a = image.item(first)
+  spec b = image.item(second)
+  if differs(image, car, a) and differs(image, car, b) {
+    prove are_tied(image.layout.items, changes(image, car), first, second)
+    prove every batch in plan { batch_keeps_ties(image, car, batch) }
+    prove every batch in plan { names(batch, a) == names(batch, b) }
   }
 
-  if second is some(id) {
-    follows_its_batch(image, car, max_write, plan, now, image.item(id))
-  }
+  follows_its_batch(image, car, max_write, plan, now, a)
+  follows_its_batch(image, car, max_write, plan, now, b)
 }
 
 spec fn is_one_of(item: Item, image: Image) -> Bool {
