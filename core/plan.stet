@@ -11,7 +11,7 @@ import ./plan_rules {
 }
 import ./tie_rules { are_groups, groups_keep_ties, is_rising }
 import ./ties { tied_groups }
-import ./write_rules { is_write_of, serves, spares }
+import ./write_rules { is_write_of, is_safely_updated_by, is_untouched_by_all }
 import ./writes { writes_for }
 
 pub fn plan(image: Image, car: [u8], max_write: Int) -> List<Batch> fails Refusal {

@@ -4,7 +4,7 @@ import ./batch { Batch, Write }
 import ./image { Image }
 import ./item { Item }
 import ./tie_rules { are_tied }
-import ./write_rules { is_write_of, serves, spares }
+import ./write_rules { is_write_of, is_safely_updated_by, is_untouched_by_all }
 
 // Whether none of the reasons to refuse a plan applies.
 pub spec fn can_plan(image: Image, car: [u8], max_write: Int) -> Bool {
@@ -78,9 +78,9 @@ pub spec fn is_sound_batch(image: Image, car: [u8], max_write: Int, batch: Batch
     })
     and every item in image.layout.items {
       if names(batch, item) {
-        serves(item, car[item.start..item.end], image.bytes_of(item), batch.writes)
+        is_safely_updated_by(item, car[item.start..item.end], image.bytes_of(item), batch.writes)
       } else {
-        spares(item, batch.writes)
+        is_untouched_by_all(item, batch.writes)
       }
     }
 }

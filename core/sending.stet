@@ -9,7 +9,10 @@ import ./plan_rules {
   batch_keeps_ties, can_change, can_plan, changes, differs, has_same_firmware, is_sound_plan, names,
 }
 import ./tie_rules { are_tied, is_part_of }
-import ./write_rules { address_of, covers, is_write_of, is_written, misses, rises, serves, spares }
+import ./write_rules {
+  address_of, covers, is_write_of, is_written, is_untouched_by, rises, is_safely_updated_by,
+  is_untouched_by_all,
+}
 
 // A car that has taken the first `counts[index]` writes of each batch, and now holds `bytes`.
 pub data Progress { counts: List<Size>, bytes: List<u8> }

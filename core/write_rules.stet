@@ -58,21 +58,24 @@ pub spec fn is_safe_order(item: Item, held: [u8], wanted: [u8], writes: [Write])
   }
 }
 
-pub spec fn misses(item: Item, write: Write) -> Bool {
+// Whether a write lies wholly before an item or wholly after it.
+pub spec fn is_untouched_by(item: Item, write: Write) -> Bool {
   Int(write.address) + write.bytes.size <= Int(item.definition.address)
     or Int(item.definition.address) + item.end - item.start <= Int(write.address)
 }
 
-pub spec fn spares(item: Item, writes: [Write]) -> Bool {
-  every write in writes { misses(item, write) }
+pub spec fn is_untouched_by_all(item: Item, writes: [Write]) -> Bool {
+  every write in writes { is_untouched_by(item, write) }
 }
 
 // Whether these writes, some of which may be for other items, bring this one safely to the image.
-pub spec fn serves(item: Item, held: [u8], wanted: [u8], writes: [Write]) -> Bool {
+pub spec fn is_safely_updated_by(item: Item, held: [u8], wanted: [u8], writes: [Write]) -> Bool {
   opaque
 
   held.size == wanted.size == item.end - item.start
-    and (every write in writes { is_write_of(item, wanted, write) or misses(item, write) })
+    and (every write in writes {
+      is_write_of(item, wanted, write) or is_untouched_by(item, write)
+    })
     and covers_changes(item, held, wanted, writes)
     and is_safe_order(item, held, wanted, writes)
 }

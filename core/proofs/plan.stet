@@ -27,7 +27,7 @@ proof fn adds_an_item(
       and write.bytes.size <= max_write
   }
 
-  require serves(
+  require is_safely_updated_by(
     image.item(id),
     car[image.item(id).start..image.item(id).end],
     image.bytes_of(image.item(id)),
@@ -37,7 +37,7 @@ proof fn adds_an_item(
 
   prove every item in image.layout.items {
     if names(after, item) {
-      serves(item, car[item.start..item.end], image.bytes_of(item), after.writes)
+      is_safely_updated_by(item, car[item.start..item.end], image.bytes_of(item), after.writes)
     }
   } by {
     others_do_no_harm(
@@ -61,9 +61,9 @@ proof fn others_do_no_harm(
   both: [Write],
 ) {
   require both == first + second
-  require (serves(item, held, wanted, first) and spares(item, second))
-    or (spares(item, first) and serves(item, held, wanted, second))
-  claim serves(item, held, wanted, both)
+  require (is_safely_updated_by(item, held, wanted, first) and is_untouched_by_all(item, second))
+    or (is_untouched_by_all(item, first) and is_safely_updated_by(item, held, wanted, second))
+  claim is_safely_updated_by(item, held, wanted, both)
 }
 
 proof fn groups_make_a_plan(

@@ -183,7 +183,7 @@ proof fn is_left_alone(
   require not differs(image, car, item)
   claim now.bytes[item.start..item.end] == car[item.start..item.end]
 
-  prove every batch in plan { spares(item, batch.writes) }
+  prove every batch in plan { is_untouched_by_all(item, batch.writes) }
   prove every offset in item.start..item.end { now.bytes[offset] == car[offset] }
 }
 
@@ -204,13 +204,16 @@ proof fn gets_a_mixture(
   spec held = car[item.start..item.end]
   spec wanted = image.bytes_of(item)
   spec taken = plan[index].writes[..now.counts[index]]
-  claim serves(item, held, wanted, plan[index].writes)
+  claim is_safely_updated_by(item, held, wanted, plan[index].writes)
   claim is_mixture(item, held, wanted, taken, now.bytes[item.start..item.end])
 
   prove every other, batch in plan { other == index or not names(batch, item) }
-  prove every other, batch in plan { other == index or spares(item, batch.writes) }
-  prove serves(item, held, wanted, plan[index].writes)
-  prove every write in taken { is_write_of(item, wanted, write) or misses(item, write) }
+  prove every other, batch in plan { other == index or is_untouched_by_all(item, batch.writes) }
+  prove is_safely_updated_by(item, held, wanted, plan[index].writes)
+  prove every write in taken {
+    is_write_of(item, wanted, write) or is_untouched_by(item, write)
+  }
+
   prove every offset in item.start..item.end {
     if is_written(taken, Int(image.layout.base_address) + offset) {
       now.bytes[offset] == image.bytes[offset]
@@ -254,7 +257,7 @@ proof fn mixture_is_safe(
   count: Int,
   bytes: [u8],
 ) {
-  require serves(item, held, wanted, writes), 0 <= count <= writes.size
+  require is_safely_updated_by(item, held, wanted, writes), 0 <= count <= writes.size
   require is_mixture(item, held, wanted, writes[..count], bytes)
   require not item.is_axis() or (item.is_increasing(held) and item.is_increasing(wanted))
   claim is_safe_item(item, held, wanted, bytes)
@@ -282,7 +285,7 @@ proof fn value_is_whole(
   bytes: [u8],
   slot: Int,
 ) {
-  require serves(item, held, wanted, writes), 0 <= count <= writes.size
+  require is_safely_updated_by(item, held, wanted, writes), 0 <= count <= writes.size
   require is_mixture(item, held, wanted, writes[..count], bytes),
     0 <= slot < item.rows * item.columns
 
@@ -307,7 +310,7 @@ proof fn point_is_whole(
   bytes: [u8],
   point: Int,
 ) {
-  require serves(item, held, wanted, writes), 0 <= count <= writes.size
+  require is_safely_updated_by(item, held, wanted, writes), 0 <= count <= writes.size
   require is_mixture(item, held, wanted, writes[..count], bytes),
     item.is_axis(),
     0 <= point < item.columns
@@ -330,7 +333,7 @@ proof fn point_rises(
   bytes: [u8],
   point: Int,
 ) {
-  require serves(item, held, wanted, writes), 0 <= count <= writes.size
+  require is_safely_updated_by(item, held, wanted, writes), 0 <= count <= writes.size
   require is_mixture(item, held, wanted, writes[..count], bytes),
     item.is_axis(),
     1 <= point < item.columns
