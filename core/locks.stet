@@ -16,7 +16,12 @@ pub fn Locks.new(layout: Layout) -> Locks {
   Locks { is_locked: List.filled(layout.items.size, false) }
 }
 
-pub fn Locks.has(self, id: Id) -> Bool { @is_locked[id] }
+pub fn Locks.has(self, id: Id) -> Bool {
+  require id < @is_locked.size
+  claim never panics
+
+  @is_locked[id]
+}
 
 pub fn Locks.set(edit self, id: Id, is_locked: Bool) { @is_locked[id] = is_locked }
 

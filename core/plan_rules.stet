@@ -65,7 +65,8 @@ pub spec fn is_sound_plan(image: Image, car: [u8], max_write: Int, plan: [Batch]
 pub spec fn names(batch: Batch, item: Item) -> Bool { batch.items.has(item.name()) }
 
 pub spec fn differs(image: Image, car: [u8], item: Item) -> Bool {
-  item.end <= car.size == image.bytes.size and car[item.start..item.end] != image.bytes_of(item)
+  item.end <= car.size == image.bytes.size
+    and car[item.start..item.end] != image.bytes[item.start..item.end]
 }
 
 // Whether a batch changes just the items that it names, with writes that the link can carry.

@@ -41,7 +41,6 @@ fn with_held_items(working: Image, reference: Image, locks: Locks) -> Image {
   var image = copy reference
   held = locks.held(working.layout)
   for done, id in held {
-    invariant identical(image.layout, working.layout)
     invariant every each, item in working.layout.items {
       image.bytes_of(item)
         == if held[..done].has(each) { working.bytes_of(item) } else { reference.bytes_of(item) }

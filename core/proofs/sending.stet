@@ -67,7 +67,6 @@ pub proof fn leaves_whole_tables(
   prove every id, item in image.layout.items {
     is_as_in(car, image, now.bytes, id, item) or is_as_in(image.bytes, image, now.bytes, id, item)
   } by {
-    prove image.has_axes_of(item)
     prove every first: Id, second: Id {
       if is_part_of(first, id, item) and is_part_of(second, id, item) {
         are_in_step(image, car, now.bytes, first, second)
@@ -105,7 +104,6 @@ proof fn move_together(
   if differs(image, car, a) and differs(image, car, b) {
     prove are_tied(image.layout.items, changes(image, car), first, second)
     prove every batch in plan { batch_keeps_ties(image, car, batch) }
-    prove every batch in plan { names(batch, a) == names(batch, b) }
   }
 
   follows_its_batch(image, car, max_write, plan, now, a)
