@@ -54,13 +54,10 @@ None.
 - A `float32` that is given the value that 0 reads as is stored as all zero bits, and never as -0. Plans
   and locks compare bytes, so to them -0 differs from 0, and a NaN is equal to the same NaN.
 
-### Reverts and transfers
-- Reverting an axis resamples its tables. Reverting a table whose axis has moved resamples the
-  reference's table onto the points that it has now.
+### Transfers
 - An item follows in a transfer whole or not at all, and is never clamped to new limits.
 - An axis follows only if it has as many points as before, and a table only if its axes have the same
   names and units.
-- An unchanged definition keeps its old value, even if nobody tuned it and the new default differs.
 - A transfer that is refused because of locks names the locked item with the lowest address.
 
 ### Plans

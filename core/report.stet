@@ -8,7 +8,7 @@ pub data Report { entries: List<Entry>, warnings: List<Warning> }
 
 pub data Entry { item: Text, outcome: Outcome }
 
-// An item that is `added` or `left_behind` keeps the values that it had in the new firmware. If
+// An item that is `added` or `left_behind` keeps the values that the working image had. If
 // it's a table whose axis has moved, they are resampled.
 pub type Outcome =
   // It has exactly the stored values that it had.
