@@ -95,7 +95,13 @@ pub fn Tune.changed(self) -> List<Text> {
   }
 
   var names = List<Text>()
-  for item in @working.layout.items {
+  for id, item in @working.layout.items {
+    // Without this, the proof takes a long search.
+    invariant every other, each in @working.layout.items {
+      names.has(each.name())
+        == (other < id and @working.bytes_of(each) != @reference.bytes_of(each))
+    }
+
     if @working.bytes_of(item) != @reference.bytes_of(item) { names.push(item.name()) }
   }
 
