@@ -84,8 +84,6 @@ proof fn groups_make_a_plan(
 
   claim is_sound_plan(image, car, max_write, batches)
 
-  prove is_changed == changes(image, car)
-
   // A batch names just the items of its group, so it keeps the same ties.
   prove every batch in batches { batch_keeps_ties(image, car, batch) }
   prove every id, item in image.layout.items {
